@@ -1,0 +1,153 @@
+// How one walker finds a way across. A crossing goes in beats, and on each beat a walker takes one
+// step or stands still. So a route is a list of cells, which says where they are on each beat.
+import ./estuary { Estuary }
+import ./grid { Cell, distance, rows }
+
+pub type Route = List<Cell>
+
+// Whether someone on one of the routes in `taken` has this foothold on this beat. The banks have
+// room for everyone.
+pub fn is_held(cell: Cell, beat: Int, taken: [Route]) -> Bool {
+  not cell.is_bank() and taken.any(route => route.get(beat) == cell)
+}
+
+// A walk sets out from the sandbank, and keeps the rules for as far as it goes.
+pub spec fn is_walk(cells: [Cell], estuary: Estuary, stride: Int, taken: [Route]) -> Bool {
+  cells.size > 0 and cells[0].is_sandbank() and every beat in 1..cells.size {
+    distance(cells[beat - 1], cells[beat]) <= stride
+      and estuary.is_dry(cells[beat])
+      and not is_held(cells[beat], beat, taken)
+  }
+}
+
+pub spec fn is_route(cells: [Cell], estuary: Estuary, stride: Int, taken: [Route]) -> Bool {
+  is_walk(cells, estuary, stride, taken) and cells[cells.size - 1].is_shore()
+}
+
+// The easiest walk that has been found to `end`. Effort only chooses among equally quick walks.
+data Walk { cells: Route, end: Cell, effort: Int }
+
+// Finds a route that reaches the shore as early as any can, while keeping out of the way of those
+// that are `taken`. It's none only if there's no route at all.
+pub fn quickest(estuary: Estuary, stride: Int, taken: [Route]) -> Route? {
+  claim if result is some(route) { is_route(route, estuary, stride, taken) }
+  claim every other: Route {
+    if is_route(other, estuary, stride, taken) {
+      result is some(route) and route.size <= other.size
+    }
+  }
+
+  footholds = estuary.footholds()
+  var walks = footholds.filter(cell => cell.is_sandbank()).map(set_out)
+  var beat = 0
+  loop {
+    invariant beat >= 0
+    invariant every walk in walks {
+      is_walk(walk.cells, estuary, stride, taken)
+        and walk.cells.size == beat + 1
+        and walk.cells[beat] == walk.end
+    }
+
+    invariant every other: Route {
+      if is_route(other, estuary, stride, taken) {
+        beat < other.size and reaches(walks, other[beat])
+      }
+    }
+
+    arrived = walks.filter(walk => walk.end.is_shore())
+    if arrived.min_by(walk => walk.effort) is some(walk) { return walk.cells }
+
+    free = footholds.filter(cell => not is_held(cell, beat + 1, taken))
+    longer = step_on(walks, free, stride)
+
+    // Once the others are ashore, a beat that gets nowhere new means that no later one will.
+    if taken.all(route => route.size <= beat + 1) and longer.all(walk => reaches(walks, walk.end)) {
+      prove every cell: Cell { not is_held(cell, beat + 1, taken) }
+      prove every cell: Cell {
+        if estuary.is_dry(cell) { free.has(cell) }
+      }
+
+      prove every cell: Cell {
+        if reaches(longer, cell) { reaches(walks, cell) }
+      }
+
+      prove every other: Route {
+        if is_route(other, estuary, stride, taken) { reaches(walks, other[other.size - 1]) }
+      } by {
+        never_escapes(other, other.size - 1, beat, walks, estuary, stride, taken)
+      }
+
+      return none
+    }
+
+    walks = longer
+    beat += 1
+  }
+}
+
+// If no step leads beyond where the walks have got to, a route that's among them stays there.
+proof fn never_escapes(
+  route: Route,
+  later: Int,
+  beat: Int,
+  walks: [Walk],
+  estuary: Estuary,
+  stride: Int,
+  taken: [Route],
+) {
+  require 0 <= beat <= later < route.size
+  require is_walk(route, estuary, stride, taken) and reaches(walks, route[beat])
+  require every cell: Cell {
+    every walk in walks {
+      if estuary.is_dry(cell) and distance(walk.end, cell) <= stride { reaches(walks, cell) }
+    }
+  }
+
+  claim reaches(walks, route[later])
+
+  if later > beat {
+    never_escapes(route, later - 1, beat, walks, estuary, stride, taken)
+  }
+}
+
+fn reaches(walks: [Walk], cell: Cell) -> Bool { walks.any(walk => walk.end == cell) }
+
+fn set_out(cell: Cell) -> Walk {
+  Walk { cells: [cell], end: cell, effort: (cell.row - rows / 2).abs() }
+}
+
+// Carries the walks on by a beat, to each free foothold that one of them can step to.
+fn step_on(walks: [Walk], free: [Cell], stride: Int) -> List<Walk> {
+  claim every next in result {
+    free.has(next.end) and any walk in walks {
+      distance(walk.end, next.end) <= stride and next.cells == walk.cells + [next.end]
+    }
+  }
+
+  claim every cell in free {
+    every walk in walks {
+      if distance(walk.end, cell) <= stride { reaches(result, cell) }
+    }
+  }
+
+  var longer = List<Walk>()
+  for cell in free {
+    var best: Walk? = none
+    for walk in walks {
+      if distance(walk.end, cell) > stride { continue }
+      effort = walk.effort + effort_of_step(walk.end, cell)
+      if best is some(easiest) and easiest.effort <= effort { continue }
+      best = Walk { cells: walk.cells + [cell], end: cell, effort }
+    }
+
+    if best is some(easiest) { longer.push(easiest) }
+  }
+
+  longer
+}
+
+// People like even steps, and would rather wait on the bank than on a stone.
+fn effort_of_step(from: Cell, to: Cell) -> Int {
+  spaces = distance(from, to)
+  4 * spaces * spaces + (if to.is_bank() { 0 } else { 1 })
+}
