@@ -29,7 +29,7 @@ pub fn Estuary.top(self, cell: Cell) -> Int {
 pub fn Estuary.clearance(self, cell: Cell) -> Int { @top(cell) - @tide }
 
 // A top that's level with the tide is awash, and counts as underwater.
-pub fn Estuary.is_dry(self, cell: Cell) -> Bool { cell.is_bank() or @clearance(cell) > 0 }
+pub fn Estuary.is_dry(self, cell: Cell) -> Bool { cell.is_bank() or @top(cell) > @tide }
 
 pub fn Estuary.footholds(self) -> List<Cell> {
   claim every cell: Cell { result.has(cell) == @is_dry(cell) }

@@ -5,9 +5,12 @@ import ./grid { Cell, distance, rows }
 
 pub type Route = List<Cell>
 
+// Any list of cells at all, however long, for claims that compare a route with every other.
+pub spec data Attempt { cells: [Cell] }
+
 // Whether someone on one of the routes in `taken` has this foothold on this beat. The banks have
 // room for everyone.
-pub fn is_held(cell: Cell, beat: Int, taken: [Route]) -> Bool {
+fn is_held(cell: Cell, beat: Int, taken: [Route]) -> Bool {
   not cell.is_bank() and taken.any(route => route.get(beat) == cell)
 }
 
@@ -16,7 +19,8 @@ pub spec fn is_walk(cells: [Cell], estuary: Estuary, stride: Int, taken: [Route]
   cells.size > 0 and cells[0].is_sandbank() and every beat in 1..cells.size {
     distance(cells[beat - 1], cells[beat]) <= stride
       and estuary.is_dry(cells[beat])
-      and not is_held(cells[beat], beat, taken)
+      and (cells[beat].is_bank()
+        or every route in taken { beat >= route.size or route[beat] != cells[beat] })
   }
 }
 
@@ -31,9 +35,9 @@ data Walk { cells: Route, end: Cell, effort: Int }
 // that are `taken`. It's none only if there's no route at all.
 pub fn quickest(estuary: Estuary, stride: Int, taken: [Route]) -> Route? {
   claim if result is some(route) { is_route(route, estuary, stride, taken) }
-  claim every other: Route {
-    if is_route(other, estuary, stride, taken) {
-      result is some(route) and route.size <= other.size
+  claim every other: Attempt {
+    if is_route(other.cells, estuary, stride, taken) {
+      result is some(route) and route.size <= other.cells.size
     }
   }
 
@@ -48,9 +52,9 @@ pub fn quickest(estuary: Estuary, stride: Int, taken: [Route]) -> Route? {
         and walk.cells[beat] == walk.end
     }
 
-    invariant every other: Route {
-      if is_route(other, estuary, stride, taken) {
-        beat < other.size and reaches(walks, other[beat])
+    invariant every other: Attempt {
+      if is_route(other.cells, estuary, stride, taken) {
+        beat < other.cells.size and reaches(walks, other.cells[beat])
       }
     }
 
@@ -71,10 +75,12 @@ pub fn quickest(estuary: Estuary, stride: Int, taken: [Route]) -> Route? {
         if reaches(longer, cell) { reaches(walks, cell) }
       }
 
-      prove every other: Route {
-        if is_route(other, estuary, stride, taken) { reaches(walks, other[other.size - 1]) }
+      prove every other: Attempt {
+        if is_route(other.cells, estuary, stride, taken) {
+          reaches(walks, other.cells[other.cells.size - 1])
+        }
       } by {
-        never_escapes(other, other.size - 1, beat, walks, estuary, stride, taken)
+        never_escapes(other.cells, other.cells.size - 1, beat, walks, estuary, stride, taken)
       }
 
       return none
@@ -87,7 +93,7 @@ pub fn quickest(estuary: Estuary, stride: Int, taken: [Route]) -> Route? {
 
 // If no step leads beyond where the walks have got to, a route that's among them stays there.
 proof fn never_escapes(
-  route: Route,
+  route: [Cell],
   later: Int,
   beat: Int,
   walks: [Walk],
