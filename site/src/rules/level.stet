@@ -1,0 +1,45 @@
+// An estuary to play, with its rocks and one known way across.
+import ./estuary { Estuary }
+import ./game { Game }
+import ./grid { Column, Row, cell_at }
+import ./rocks { Rock }
+import ./throwing { Throw }
+
+pub type Move = throw(Throw) | call
+
+pub fn near(rock: Rock, column: Column, row: Row) -> Move {
+  :throw(Throw { from: :sandbank, rock, aim: cell_at(column, row) })
+}
+
+pub fn far(rock: Rock, column: Column, row: Row) -> Move {
+  :throw(Throw { from: :shore, rock, aim: cell_at(column, row) })
+}
+
+// The solution leaves out the last call, which every game ends with.
+pub data Level {
+  title: Text,
+  tip: Text,
+  estuary: Estuary,
+  sandbank_pile: List<Rock>,
+  shore_pile: List<Rock> = [],
+  solution: List<Move>,
+}
+
+pub fn Level.start(self) -> Game { Game(@estuary, @sandbank_pile, @shore_pile) }
+
+// The number of throws to match or beat.
+pub fn Level.par(self) -> Int { @solution.count(move => move is :throw(_)) }
+
+// The game as it ends when the solution is played. It's none if the rules refuse one of its throws.
+pub fn Level.solved(self) -> Game? {
+  var game = @start()
+  for move in @solution {
+    match move {
+      :throw(throw) => _ = game.throw(throw) catch _ { return none }
+      :call => _ = game.call_crossing()
+    }
+  }
+
+  _ = game.call_crossing()
+  game
+}
