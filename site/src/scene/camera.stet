@@ -1,0 +1,63 @@
+// Where things go in the picture. On a wide screen the family crosses from left to right, and on a
+// tall one from bottom to top. The water's surface stays put, and things stand out of it.
+import ../rules/estuary { Estuary }
+import ../rules/grid { Cell, all_cells }
+
+// How much of the picture one mark of height takes.
+pub const mark_height = 2.6
+
+pub data Point { x: F64, y: F64 }
+
+pub fn Point.toward(self, other: Point, part: F64) -> Point {
+  Point { x: @x + (other.x - @x) * part, y: @y + (other.y - @y) * part }
+}
+
+pub fn Point.raised(self, by: F64) -> Point { Point { x: @x, y: @y - by } }
+pub fn Point.gap(self, other: Point) -> F64 { (other.x - @x).hypot(other.y - @y) }
+pub fn Point.svg(self) -> Text { "{@x.round_to(1)} {@y.round_to(1)}" }
+
+pub table Camera | width: F64 | height: F64 {
+  wide           | 1200.0     | 520.0
+  tall           | 600.0      | 830.0
+}
+
+pub fn Camera.for_window(width: Int, height: Int) -> Camera {
+  if width < height { :tall } else { :wide }
+}
+
+// `across` is in columns and `down` is in rows, and either may be beyond the playing area.
+pub fn Camera.place(self, across: F64, down: F64) -> Point {
+  match self {
+    :wide => Point { x: 168.0 + across * 72.0, y: 92.0 + down * 59.0 }
+    :tall => Point { x: 40.0 + down * 80.0, y: 730.0 - across * 50.0 }
+  }
+}
+
+pub fn Camera.middle(self, cell: Cell) -> Point {
+  @place(F64(cell.column), F64(cell.half_rows()) / 2.0)
+}
+
+// Where a foot or a falling rock would meet this cell. Sand is drawn flat, as on a chart.
+pub fn Camera.surface(self, estuary: Estuary, cell: Cell) -> Point {
+  marks = if estuary.has_stone(cell) { max(0, estuary.clearance(cell)) } else { 0 }
+  @middle(cell).raised(F64(marks) * mark_height)
+}
+
+// The point of the picture under a pixel, when the picture is fitted into the middle of a box.
+pub fn Camera.from_pixel(self, pixel: Point, box_width: F64, box_height: F64) -> Point {
+  scale = min(box_width / @width, box_height / @height)
+  Point {
+    x: (pixel.x - box_width / 2.0) / scale + @width / 2.0,
+    y: (pixel.y - box_height / 2.0) / scale + @height / 2.0,
+  }
+}
+
+// The space that a point aims at. A stone can be picked by its top as well as by its foot.
+pub fn Camera.pick(self, estuary: Estuary, point: Point) -> Cell? {
+  nearest = try all_cells().min_by(cell => @miss(estuary, cell, point).ordered_bits())
+  if nearest.is_bank() or @miss(estuary, nearest, point) > 55.0 { none } else { nearest }
+}
+
+fn Camera.miss(self, estuary: Estuary, cell: Cell, point: Point) -> F64 {
+  min(point.gap(@middle(cell)), point.gap(@surface(estuary, cell)))
+}

@@ -1,0 +1,25 @@
+.lump { stroke: var(--edge); stroke-width: 1.5; stroke-linejoin: round; }
+.side { fill: var(--side); }
+.top { fill: var(--top); }
+
+.boulder { --top: #a3aab8; --side: #636b7e; --edge: #39404f; }
+.cobble { --top: #ece4d4; --side: #b0a48f; --edge: #62584a; }
+.slab { --top: #eab08a; --side: #b9744e; --edge: #6e3f27; }
+
+.sunken { opacity: 0.3; }
+
+.foam { fill: rgb(255 255 255 / 0.3); stroke: rgb(255 255 255 / 0.75); stroke-width: 2; }
+.beached { fill: rgb(90 60 20 / 0.2); stroke: none; }
+
+.clearance {
+  fill: #232a36;
+  font: 700 17px var(--font-heading);
+  text-anchor: middle;
+  dominant-baseline: central;
+}
+
+.doomed { fill: #a5230e; }
+
+@media (orientation: portrait) {
+  .clearance { font-size: 21px; }
+}

@@ -1,0 +1,26 @@
+.sheet {
+  stroke: rgb(255 255 255 / 0.09);
+  stroke-width: 1;
+  transition: fill 0.9s, stroke 0.9s, stroke-width 0.9s;
+}
+
+.shoreline {
+  stroke: rgb(255 255 255 / 0.8);
+  stroke-width: 7;
+  paint-order: stroke;
+}
+
+.sounding {
+  fill: rgb(255 255 255 / 0.8);
+  font: italic 16px var(--font-heading);
+  text-anchor: middle;
+  dominant-baseline: central;
+}
+
+.shallow { fill: #0d4552; }
+.dry { fill: #6b4a1c; font-weight: 700; font-style: normal; }
+.doomed { fill: #b3321c; }
+
+@media (orientation: portrait) {
+  .sounding { font-size: 21px; }
+}
