@@ -6,14 +6,34 @@
   --font-heading: "Iowan Old Style", "Palatino Linotype", Palatino, Georgia, serif;
   --radius: 12px;
   --paper: #fbf4e4;
+  --line: #e2d5b8;
   --ink: #1d3341;
+  --faded: #5b6870;
+  --sea: #23708f;
 }
+
+body { background: var(--paper); }
 
 .game {
   display: grid;
-  height: 100dvh;
+  grid-template: auto minmax(300px, 1fr) auto auto / minmax(0, 1fr);
+  min-height: 100dvh;
   background: var(--paper);
   color: var(--ink);
 }
 
 .stage { position: relative; overflow: hidden; }
+
+/* The small headings over the controls. */
+.dock h2 {
+  margin: 0 0 7px;
+  color: var(--faded);
+  font: 600 11px/1 var(--font-sans);
+  letter-spacing: 0.07em;
+  text-transform: uppercase;
+  white-space: nowrap;
+}
+
+@media (orientation: portrait) {
+  .game { grid-template-rows: auto minmax(400px, 1fr) auto auto; }
+}

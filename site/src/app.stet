@@ -1,7 +1,101 @@
+// The page: a heading, the estuary, a line of news and the controls.
+import icons { Icon }
+import widgets/shortcuts { Command }
+import ./piles { Piles }
+import ./play
 import ./stage { Stage }
+import ./words
+
+type Key = left | right | up | down | next_rock | take_back
+
+const commands: List<Command<Key>> = [
+  Command { id: :left, label: "Aim left", keys: "left" },
+  Command { id: :right, label: "Aim right", keys: "right" },
+  Command { id: :up, label: "Aim up", keys: "up" },
+  Command { id: :down, label: "Aim down", keys: "down" },
+  Command { id: :next_rock, label: "Pick another rock", keys: "r" },
+  Command { id: :take_back, label: "Undo", keys: "u" },
+]
+
+fn obey(key: Key) {
+  match key {
+    :left => stage.steer(-1, 0)
+    :right => stage.steer(1, 0)
+    :up => stage.steer(0, -1)
+    :down => stage.steer(0, 1)
+    :next_rock => play.pick_next()
+    :take_back => play.take_back()
+  }
+}
 
 view Page() {
-  <main class="game light">
+  var listener = shortcuts.Listener()
+
+  <main
+    class="game light"
+    on.keydown={if @listener.press(event, commands) is some(key) { obey(key) }}
+  >
+    <Heading/>
     <div class="stage"><Stage/></div>
+    <News/>
+    <div class="dock">
+      <Piles/>
+      <Orders/>
+    </div>
   </main>
+}
+
+view Heading() {
+  <header class="heading">
+    <hgroup>
+      <p>"Stones Before the Tide"</p>
+      <h1>{play.level.title}</h1>
+    </hgroup>
+    <p class="tip">{play.level.tip}</p>
+    <TideGauge
+      tide={play.game.estuary.tide}
+      high_water={play.game.high_water}
+      par={play.level.par()}
+    />
+  </header>
+}
+
+view TideGauge(tide: Int, high_water: Int, par: Int) {
+  <div class="gauge">
+    <p><strong>"Tide {tide}"</strong>" · par {par}"</p>
+    <div aria-hidden="true">
+      for mark in 1..=high_water {
+        <i class.covered={mark <= tide} class.par={mark == par}></i>
+      }
+    </div>
+  </div>
+}
+
+view News() {
+  <p class="news" role="status">
+    if play.outlook is some(forecast) {
+      <span class="sr-only">
+        "Space {forecast.throw.aim.column} across, row {forecast.throw.aim.row + 1}. "
+      </span>
+      <span>{words.before_throw(forecast)}</span>
+      <strong class="touch-only">" Tap it again to throw."</strong>
+    } else if play.news.is_empty() {
+      <span>
+        "Pick a rock, and aim it at the water. Each number is a height above or below the tide."
+      </span>
+    } else {
+      <span>{play.news}</span>
+    }
+  </p>
+}
+
+view Orders() {
+  <div class="orders">
+    <button disabled={not play.can_undo} on.click={play.take_back()}>
+      <Icon name={icons.undo_2}/>"Undo"
+    </button>
+    <button disabled={not play.can_undo} on.click={play.start_over()}>
+      <Icon name={icons.rotate_ccw}/>"Restart"
+    </button>
+  </div>
 }

@@ -1,11 +1,38 @@
-import test_tabs { css, open_tab }
+import test_tabs { css }
+import ./helpers { height_at, hover, news, open, throw_at, tide }
 
 with test_tabs
 
 test "each space shows its height against the water" {
-  tab = open_tab("/")
+  tab = open()
   expect tab.count(css("[data-space]")) == 77
-  expect tab.texts(css("[data-space='2,3']")) == ["−1"]
-  expect tab.texts(css("[data-space='3,2']")) == ["−1"]
-  expect tab.texts(css("[data-space='10,3']")) == ["+8"]
+  expect [height_at(tab, 2, 3), height_at(tab, 4, 3), height_at(tab, 11, 1)] == ["+5", "−2", "0"]
+}
+
+test "a throw does what its preview said, and the tide rises a mark everywhere" {
+  tab = open()
+  hover(tab, 4, 3)
+  expect news(tab) == "The cobble will stand 6 marks above the water."
+  expect tab.texts(css(".ghost-rock text")) == ["+6"] and tide(tab) == "Tide 0"
+
+  throw_at(tab, 4, 3)
+  expect [height_at(tab, 2, 3), height_at(tab, 4, 3), height_at(tab, 11, 1)] == ["+4", "+6", "−1"]
+  expect tide(tab) == "Tide 1" and tab.count(css(".gauge .covered")) == 1
+  expect tab.texts(css(".rock .left")) == ["×3"]
+
+  hover(tab, 10, 3)
+  expect news(tab)
+    == "The cobble will fall short and stand 5 marks above the water. Pip and Gran could then cross."
+}
+
+test "Undo takes back one throw with its mark, and Restart takes back all" {
+  tab = open()
+  expect tab.is_disabled("Undo")
+  throw_at(tab, 4, 3)
+  throw_at(tab, 4, 3)
+  expect height_at(tab, 4, 3) == "+14"
+  tab.click("Undo")
+  expect height_at(tab, 4, 3) == "+6" and tide(tab) == "Tide 1"
+  tab.click("Restart")
+  expect height_at(tab, 4, 3) == "−2" and tab.is_disabled("Undo")
 }

@@ -1,6 +1,8 @@
-// The picture of the estuary.
-import ./rules/levels
-import ./scene/camera { Camera }
+// The picture of the estuary, and aiming at it with a mouse, a finger or the keys.
+import ./play
+import ./rules/grid { Cell }
+import ./scene/aiming { Preview, Reach }
+import ./scene/camera { Camera, Point }
 import ./scene/stones { Stack, stone_cells }
 import ./scene/terrain { Soundings, Terrain }
 
@@ -18,19 +20,70 @@ task follow_window {
   }
 }
 
-pub view Stage() {
-  live game = levels.all[6].start()
+// The space where a press began, if letting go there will throw.
+var armed: Cell? = none
 
-  <svg viewBox="0 0 {@camera.width} {@camera.height}" role="img" aria-label="The estuary">
+fn cell_under(event: PointerEvent) -> Cell? {
+  point = @camera.from_pixel(Point { x: event.x, y: event.y }, event.width, event.height)
+  @camera.pick(play.game.estuary, point)
+}
+
+// A finger can't hover, so its first tap only aims.
+fn press(event: PointerEvent) {
+  target = cell_under(event)
+  @armed = if event.button == 0 and (not event.touch or play.aim == target) { target } else { none }
+  play.aim_at(target)
+}
+
+fn release(event: PointerEvent) {
+  target = @armed.take() else return
+  if cell_under(event) == target and play.aim == target { play.throw() }
+}
+
+// Moves the aim a space in a direction on the screen.
+pub fn steer(right: Int, down: Int) {
+  if @camera == :wide { play.nudge_aim(right, down) } else { play.nudge_aim(-down, right) }
+  Window.focus("estuary")
+}
+
+pub view Stage() {
+  <svg
+    id="estuary"
+    viewBox="0 0 {@camera.width} {@camera.height}"
+    role="application"
+    tabindex="0"
+    aria-label="The estuary. Aim with the arrow keys, and throw with Enter."
+    on.pointerdown={press(event)}
+    on.pointermove={play.aim_at(cell_under(event))}
+    on.pointerup={release(event)}
+    on.pointercancel={@armed = none}
+    on.pointerleave={if not event.touch { play.aim_at(none) }}
+    on.keydown.enter.prevent={play.throw()}
+    on.keydown.space.prevent={play.throw()}
+  >
+    <Picture/>
+  </svg>
+}
+
+view Picture() {
+  live estuary = play.game.estuary
+
+  <g aria-hidden="true">
     <Terrain
-      bed={@game.estuary.bed}
-      high_water={@game.high_water}
-      tide={@game.estuary.tide}
+      bed={@estuary.bed}
+      high_water={play.game.high_water}
+      tide={@estuary.tide}
       camera={@camera}
     />
-    for cell in stone_cells(@game.estuary, @camera) key cell.index() {
-      <Stack estuary={@game.estuary} cell={cell} camera={@camera}/>
+    if play.in_hand is some(hand) {
+      <Reach bank={hand.bank} rock={hand.rock} camera={@camera}/>
     }
-    <Soundings estuary={@game.estuary} camera={@camera}/>
-  </svg>
+    for cell in stone_cells(@estuary, @camera) key cell.index() {
+      <Stack estuary={@estuary} cell={cell} camera={@camera}/>
+    }
+    <Soundings estuary={@estuary} camera={@camera}/>
+    if play.outlook is some(forecast) {
+      <Preview forecast={forecast} estuary={@estuary} camera={@camera}/>
+    }
+  </g>
 }

@@ -1,0 +1,57 @@
+.heading {
+  display: flex;
+  gap: 4px 28px;
+  align-items: center;
+  padding: 10px 24px;
+}
+
+.heading p, .heading h1 { margin: 0; }
+.heading hgroup { flex: none; display: grid; gap: 0; }
+.heading hgroup p { color: var(--primary-text); font: italic 600 14px/1.2 var(--font-heading); }
+.heading h1 { font: 700 26px/1.15 var(--font-heading); }
+.tip { flex: 1; max-width: 40rem; font-size: 14.5px; line-height: 1.35; }
+
+.gauge { flex: none; margin-left: auto; font-size: 14px; white-space: nowrap; }
+.gauge div { display: flex; gap: 2px; margin-top: 3px; }
+.gauge i { flex: 1; min-width: 7px; height: 12px; border-radius: 3px; background: var(--line); transition: background 0.6s; }
+.gauge .covered { background: var(--sea); }
+.gauge .par { box-shadow: 0 2px 0 var(--paper), 0 5px 0 var(--primary); }
+
+.news {
+  margin: 0;
+  padding: 8px 16px;
+  background: var(--ink);
+  color: var(--paper);
+  font-size: 15px;
+  line-height: 1.3;
+  text-align: center;
+}
+
+.touch-only { display: none; }
+
+.dock {
+  display: flex;
+  flex-wrap: wrap;
+  gap: 10px 32px;
+  align-items: end;
+  justify-content: center;
+  padding: 12px 16px 14px;
+}
+
+.orders { display: flex; gap: 6px; }
+
+@media (hover: none) {
+  .touch-only { display: inline; }
+}
+
+@media (max-width: 700px) {
+  .heading { flex-wrap: wrap; gap: 4px 10px; padding: 8px 12px; }
+  .heading hgroup p { font-size: 12px; }
+  .heading h1 { font-size: 18px; }
+  .tip { flex-basis: 100%; order: 1; font-size: 12.5px; line-height: 1.25; }
+  .gauge { font-size: 12px; }
+
+  /* Its height is fixed, so that the picture doesn't move under a finger. */
+  .news { align-content: center; height: 54px; padding: 0 10px; font-size: 13px; line-height: 1.25; }
+  .dock { gap: 8px; padding: 8px 8px 10px; }
+}

@@ -1,0 +1,42 @@
+import test_tabs { css, open_blank_tab }
+import ./helpers { height_at, hover, open, tide }
+
+with test_tabs
+
+test "a press that's dragged away, or a right click, throws nothing" {
+  tab = open()
+  hover(tab, 4, 3)
+  tab.pointer_down()
+  hover(tab, 6, 5)
+  tab.pointer_up()
+  tab.right_click(css("#estuary"))
+  expect tide(tab) == "Tide 0"
+}
+
+test "the arrow keys aim, stop at the edge, and Enter throws" {
+  tab = open()
+  tab.press("enter")
+  for key in ["right", "right", "up", "up", "up", "up", "enter"] { tab.press(key) }
+  expect height_at(tab, 4, 0) == "+3" and tide(tab) == "Tide 1"
+}
+
+test "on a phone the first tap aims and the second throws, unless it's interrupted" {
+  tab = open_blank_tab()
+  tab.add_touch_screen()
+  tab.resize(390, 780)
+  tab.visit("/")
+
+  // The crossing runs up the screen here, so this is four columns up and three rows along.
+  (x, y) = (280.0, 530.0)
+  tab.finger_down(css("#estuary"), x, y)
+  tab.finger_up()
+  expect tab.texts(css(".ghost-rock text")) == ["+6"] and tide(tab) == "Tide 0"
+
+  tab.finger_down(css("#estuary"), x, y)
+  tab.cancel_touch()
+  expect tide(tab) == "Tide 0"
+
+  tab.finger_down(css("#estuary"), x, y)
+  tab.finger_up()
+  expect height_at(tab, 4, 3) == "+6"
+}

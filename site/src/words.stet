@@ -1,0 +1,46 @@
+// The sentences that the page says about a game.
+import ./rules/family { Walker }
+import ./rules/forecast { Forecast }
+import ./rules/game { Refusal }
+
+// Such as "Pip, Gran and Mom".
+pub fn names(walkers: [Walker]) -> Text {
+  last = walkers.last() else return "Nobody"
+  if walkers.size == 1 { return last.title }
+  "{walkers[..walkers.size - 1].map(walker => walker.title).join(", ")} and {last.title}"
+}
+
+pub fn before_throw(forecast: Forecast) -> Text {
+  var events = List<Text>()
+  if forecast.falls_short() { events.push("fall short") }
+  if forecast.skids() { events.push("skid on") }
+  if forecast.is_on_rock { events.push("land on a rock") }
+  lead = if events.is_empty() { "" } else { "{events.join(", ")} and " }
+  verb = if forecast.clearance > 0 { "stand" } else { "lie" }
+  "The {forecast.throw.rock.name} will {lead}{verb} {against_water(forecast.clearance)}."
+    + about(forecast.helped, "could then cross")
+    + about(forecast.cut_off, "would be cut off")
+}
+
+pub fn after_throw(forecast: Forecast) -> Text {
+  verb = if forecast.clearance > 0 { "stands" } else { "lies" }
+  "The tide rose a mark, and the {forecast.throw.rock.name} {verb} {against_water(forecast.clearance)}."
+    + about(forecast.helped, "can now cross")
+    + about(forecast.cut_off, "can no longer cross")
+}
+
+fn against_water(clearance: Int) -> Text {
+  if clearance == 0 { return "awash, which is no foothold" }
+  "{clearance.abs().with_noun("mark", "marks")} {if clearance > 0 { "above" } else { "under" }} the water"
+}
+
+fn about(walkers: [Walker], news: Str) -> Text {
+  if walkers.is_empty() { "" } else { " {names(walkers)} {news}." }
+}
+
+pub table excuse(refusal: Refusal) -> Str {
+  :none_left    => "None left"
+  :nobody_there => "Nobody there"
+  :too_heavy    => "Too heavy for Pip"
+  :not_in_water => "Aim at the water"
+}
