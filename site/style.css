@@ -12,6 +12,12 @@
   --sea: #23708f;
 }
 
+/* Each walker has one color, for their coat, their route and their place in the roster. */
+.pip { --coat: #ffc629; }
+.gran { --coat: #9a63c7; }
+.mom { --coat: #e8553c; }
+.uncle { --coat: #2c7d58; }
+
 body { background: var(--paper); }
 
 .game {

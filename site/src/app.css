@@ -38,7 +38,10 @@
   padding: 12px 16px 14px;
 }
 
-.orders { display: flex; gap: 6px; }
+.orders { display: grid; grid-template-columns: repeat(2, 1fr); gap: 6px; }
+.orders button { border-color: var(--line); }
+.orders button:not(.call) { background: #fffdf7; }
+.call { grid-column: 1 / -1; height: 48px; font-size: 16px; font-weight: 700; }
 
 @media (hover: none) {
   .touch-only { display: inline; }
@@ -54,4 +57,8 @@
   /* Its height is fixed, so that the picture doesn't move under a finger. */
   .news { align-content: center; height: 54px; padding: 0 10px; font-size: 13px; line-height: 1.25; }
   .dock { gap: 8px; padding: 8px 8px 10px; }
+  .orders { display: flex; flex-basis: 100%; }
+  .orders button { height: 42px; }
+  .call { flex: 1; font-size: 15px; }
+  .orders span { position: absolute; width: 1px; height: 1px; overflow: hidden; clip-path: inset(50%); }
 }

@@ -3,10 +3,11 @@ import icons { Icon }
 import widgets/shortcuts { Command }
 import ./piles { Piles }
 import ./play
+import ./roster { Roster }
 import ./stage { Stage }
 import ./words
 
-type Key = left | right | up | down | next_rock | take_back
+type Key = left | right | up | down | next_rock | call | take_back
 
 const commands: List<Command<Key>> = [
   Command { id: :left, label: "Aim left", keys: "left" },
@@ -14,6 +15,7 @@ const commands: List<Command<Key>> = [
   Command { id: :up, label: "Aim up", keys: "up" },
   Command { id: :down, label: "Aim down", keys: "down" },
   Command { id: :next_rock, label: "Pick another rock", keys: "r" },
+  Command { id: :call, label: "Call the crossing", keys: "c" },
   Command { id: :take_back, label: "Undo", keys: "u" },
 ]
 
@@ -24,6 +26,7 @@ fn obey(key: Key) {
     :up => stage.steer(0, -1)
     :down => stage.steer(0, 1)
     :next_rock => play.pick_next()
+    :call => play.call_crossing()
     :take_back => play.take_back()
   }
 }
@@ -39,6 +42,7 @@ view Page() {
     <div class="stage"><Stage/></div>
     <News/>
     <div class="dock">
+      <Roster/>
       <Piles/>
       <Orders/>
     </div>
@@ -91,11 +95,18 @@ view News() {
 
 view Orders() {
   <div class="orders">
+    <button
+      class="primary call"
+      disabled={play.prospect.walkers.is_empty()}
+      on.click={play.call_crossing()}
+    >
+      <Icon name={icons.footprints}/>"Call the crossing"
+    </button>
     <button disabled={not play.can_undo} on.click={play.take_back()}>
-      <Icon name={icons.undo_2}/>"Undo"
+      <Icon name={icons.undo_2}/><span>"Undo"</span>
     </button>
     <button disabled={not play.can_undo} on.click={play.start_over()}>
-      <Icon name={icons.rotate_ccw}/>"Restart"
+      <Icon name={icons.rotate_ccw}/><span>"Restart"</span>
     </button>
   </div>
 }

@@ -1,5 +1,6 @@
 // The game that's being played, and everything that the player can do to it.
 import extra/undo
+import ./rules/family { Walker }
 import ./rules/forecast
 import ./rules/game { Game }
 import ./rules/grid { Cell, cell_at, columns, rows }
@@ -14,6 +15,19 @@ pub var level = levels.all[0]
 pub var game = @level.start()
 var history = undo.History<Game>.new()
 pub live can_undo = @history.can_undo()
+
+// What a call would bring about now.
+pub live prospect = @game.next_crossing()
+
+// The picture shows where a stone would help one of those who have no route.
+var chosen: Walker? = none
+live stuck = @game.walkers_on(:sandbank).filter(walker => not @prospect.walkers.has(walker))
+
+pub live followed: Walker? = if @chosen is some(walker) and @stuck.has(walker) {
+  walker
+} else {
+  @stuck.first()
+}
 
 // What happened last.
 pub var news = ""
@@ -44,6 +58,8 @@ fn forecast_aim() -> forecast.Forecast? {
   hand = try @in_hand
   forecast.of(@game, Throw { from: hand.bank, rock: hand.rock, aim: try @aim })
 }
+
+pub fn follow(walker: Walker) { @chosen = walker }
 
 pub fn pick(hand: Hand) { @picked = hand }
 
@@ -77,6 +93,14 @@ pub fn throw() {
   @is_aiming = false
 }
 
+pub fn call_crossing() {
+  if @prospect.walkers.is_empty() { return }
+  @history.record(@game)
+  crossing = @game.call_crossing()
+  @news = words.after_crossing(crossing.walkers, @game.walkers_on(:sandbank))
+  @is_aiming = false
+}
+
 pub fn take_back() {
   if @history.undo(edit @game) { @news = "That's been taken back." }
 }
@@ -85,6 +109,7 @@ pub fn start_over() {
   @game = @level.start()
   @history.clear()
   @picked = none
+  @chosen = none
   @is_aiming = false
   @news = ""
 }

@@ -1,10 +1,13 @@
 // The picture of the estuary, and aiming at it with a mouse, a finger or the keys.
 import ./play
 import ./rules/grid { Cell }
+import ./rules/throwing { Bank }
+import ./scene/actors { Family, Heap }
 import ./scene/aiming { Preview, Reach }
 import ./scene/camera { Camera, Point }
 import ./scene/stones { Stack, stone_cells }
 import ./scene/terrain { Soundings, Terrain }
+import ./scene/trails { NextSteps, Trails }
 
 var camera = camera_for_window()
 
@@ -78,10 +81,16 @@ view Picture() {
     if play.in_hand is some(hand) {
       <Reach bank={hand.bank} rock={hand.rock} camera={@camera}/>
     }
+    if play.followed is some(walker) {
+      <NextSteps walker={walker} estuary={@estuary} camera={@camera}/>
+    }
+    <Trails crossing={play.prospect} estuary={@estuary} camera={@camera}/>
     for cell in stone_cells(@estuary, @camera) key cell.index() {
       <Stack estuary={@estuary} cell={cell} camera={@camera}/>
     }
     <Soundings estuary={@estuary} camera={@camera}/>
+    for bank in Bank.all { <Heap game={play.game} bank={bank} camera={@camera}/> }
+    <Family actors={actors.at_rest(play.game, @camera)}/>
     if play.outlook is some(forecast) {
       <Preview forecast={forecast} estuary={@estuary} camera={@camera}/>
     }

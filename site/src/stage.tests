@@ -27,7 +27,7 @@ test "on a phone the first tap aims and the second throws, unless it's interrupt
   tab.visit("/")
 
   // The crossing runs up the screen here, so this is four columns up and three rows along.
-  (x, y) = (280.0, 530.0)
+  (x, y) = (331.0, 530.0)
   tab.finger_down(css("#estuary"), x, y)
   tab.finger_up()
   expect tab.texts(css(".ghost-rock text")) == ["+6"] and tide(tab) == "Tide 0"

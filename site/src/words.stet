@@ -29,6 +29,10 @@ pub fn after_throw(forecast: Forecast) -> Text {
     + about(forecast.cut_off, "can no longer cross")
 }
 
+pub fn after_crossing(crossed: [Walker], waiting: [Walker]) -> Text {
+  "{names(crossed)} crossed." + about(waiting, "had no route, and stayed behind")
+}
+
 fn against_water(clearance: Int) -> Text {
   if clearance == 0 { return "awash, which is no foothold" }
   "{clearance.abs().with_noun("mark", "marks")} {if clearance > 0 { "above" } else { "under" }} the water"

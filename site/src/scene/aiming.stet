@@ -5,6 +5,7 @@ import ../rules/grid { all_cells, distance }
 import ../rules/rocks { Rock }
 import ../rules/throwing { Bank }
 import ./camera { Camera, Point, mark_height }
+import ./places
 import ./stones { Lump }
 import ./terrain { signed }
 
@@ -20,7 +21,7 @@ pub view Reach(bank: Bank, rock: Rock, camera: Camera) {
 pub data Arc { from: Point, bend: Point, to: Point }
 
 pub fn Arc.of(forecast: Forecast, estuary: Estuary, camera: Camera) -> Arc {
-  from = camera.middle(forecast.throw.from.mark()).raised(55.0)
+  from = places.throwing_spot(forecast.throw.from, camera).raised(55.0)
   to = camera.surface(estuary, forecast.flight.lands)
 
   // A flat rock is skimmed low, and the others are lobbed.

@@ -18,7 +18,7 @@ pub fn Point.svg(self) -> Text { "{@x.round_to(1)} {@y.round_to(1)}" }
 
 pub table Camera | width: F64 | height: F64 {
   wide           | 1200.0     | 520.0
-  tall           | 600.0      | 830.0
+  tall           | 710.0      | 830.0
 }
 
 pub fn Camera.for_window(width: Int, height: Int) -> Camera {
@@ -29,7 +29,7 @@ pub fn Camera.for_window(width: Int, height: Int) -> Camera {
 pub fn Camera.place(self, across: F64, down: F64) -> Point {
   match self {
     :wide => Point { x: 168.0 + across * 72.0, y: 92.0 + down * 59.0 }
-    :tall => Point { x: 40.0 + down * 80.0, y: 730.0 - across * 50.0 }
+    :tall => Point { x: 43.0 + down * 96.0, y: 730.0 - across * 50.0 }
   }
 }
 

@@ -21,5 +21,5 @@
 .doomed { fill: #a5230e; }
 
 @media (orientation: portrait) {
-  .clearance { font-size: 21px; }
+  .clearance { font-size: 23px; }
 }

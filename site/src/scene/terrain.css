@@ -18,9 +18,9 @@
 }
 
 .shallow { fill: #0d4552; }
-.dry { fill: #6b4a1c; font-weight: 700; font-style: normal; }
+.dry { fill: #6b4a1c; font-weight: 700; font-style: normal; stroke: #efdba9; stroke-width: 7; stroke-linejoin: round; paint-order: stroke; }
 .doomed { fill: #b3321c; }
 
 @media (orientation: portrait) {
-  .sounding { font-size: 21px; }
+  .sounding { font-size: 24px; }
 }
