@@ -3,6 +3,7 @@ import icons { Icon }
 import widgets/shortcuts { Command }
 import ./piles { Piles }
 import ./play
+import ./playback
 import ./roster { Roster }
 import ./stage { Stage }
 import ./words
@@ -77,7 +78,12 @@ view TideGauge(tide: Int, high_water: Int, par: Int) {
 
 view News() {
   <p class="news" role="status">
-    if play.outlook is some(forecast) {
+    if playback.scene is some(scene) {
+      match scene.event {
+        :throw(_) => <span>"Heave!"</span>
+        :crossing(crossing) => <span>{words.during_crossing(crossing.walkers)}</span>
+      }
+    } else if play.outlook is some(forecast) {
       <span class="sr-only">
         "Space {forecast.throw.aim.column} across, row {forecast.throw.aim.row + 1}. "
       </span>
@@ -95,11 +101,7 @@ view News() {
 
 view Orders() {
   <div class="orders">
-    <button
-      class="primary call"
-      disabled={play.prospect.walkers.is_empty()}
-      on.click={play.call_crossing()}
-    >
+    <button class="primary call" disabled={not play.can_call} on.click={play.call_crossing()}>
       <Icon name={icons.footprints}/>"Call the crossing"
     </button>
     <button disabled={not play.can_undo} on.click={play.take_back()}>

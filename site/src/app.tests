@@ -1,5 +1,5 @@
 import test_tabs { css }
-import ./helpers { height_at, hover, news, open, throw_at, tide }
+import ./helpers { aim_at, height_at, news, open, throw_at, tide }
 
 with test_tabs
 
@@ -11,7 +11,7 @@ test "each space shows its height against the water" {
 
 test "a throw does what its preview said, and the tide rises a mark everywhere" {
   tab = open()
-  hover(tab, 4, 3)
+  aim_at(tab, 4, 3)
   expect news(tab) == "The cobble will stand 6 marks above the water."
   expect tab.texts(css(".ghost-rock text")) == ["+6"] and tide(tab) == "Tide 0"
 
@@ -20,7 +20,7 @@ test "a throw does what its preview said, and the tide rises a mark everywhere" 
   expect tide(tab) == "Tide 1" and tab.count(css(".gauge .covered")) == 1
   expect tab.texts(css(".rock .left")) == ["×3"]
 
-  hover(tab, 10, 3)
+  aim_at(tab, 10, 3)
   expect news(tab)
     == "The cobble will fall short and stand 5 marks above the water. Pip and Gran could then cross."
 }

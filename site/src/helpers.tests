@@ -1,11 +1,12 @@
 // Steps and questions that the page tests share.
-import test_tabs { BrowserTab, css, open_tab }
+import test_tabs { BrowserTab, css, open_tab, wait }
 import ./rules/grid { Column, Row, cell_at }
 import ./scene/camera { Camera }
 
 pub fn open(address: Str = "/") -> BrowserTab {
   tab = open_tab(address)
   tab.resize(1280, 760)
+  tab.set_frame_rate(10)
   tab
 }
 
@@ -14,10 +15,35 @@ pub fn hover(tab: BrowserTab, column: Column, row: Row) {
   tab.point_at(css("#estuary"), point.x, point.y)
 }
 
+// The keys work in the simulated browser, which is much quicker than the one that a pointer needs.
+pub fn aim_at(tab: BrowserTab, column: Column, row: Row) {
+  tab.press("left")
+  words = tab.texts(css(".news .sr-only"))
+    .join("")
+    .replace(".", "")
+    .words()
+    .list()
+    .map(word => word.to_int())
+  [_, some(now_column), _, _, some(now_row)] = words else panic("the aim wasn't announced")
+  press_times(tab, column - now_column, "right", "left")
+  press_times(tab, row + 1 - now_row, "down", "up")
+}
+
+fn press_times(tab: BrowserTab, times: Int, forward: Str, backward: Str) {
+  for _ in 0..times.abs() {
+    tab.press(if times > 0 { forward } else { backward })
+  }
+}
+
 pub fn throw_at(tab: BrowserTab, column: Column, row: Row) {
-  hover(tab, column, row)
-  tab.pointer_down()
-  tab.pointer_up()
+  aim_at(tab, column, row)
+  tab.press("enter")
+  wait(2s)
+}
+
+pub fn call_crossing(tab: BrowserTab) {
+  tab.click("Call the crossing")
+  wait(8s)
 }
 
 pub fn height_at(tab: BrowserTab, column: Column, row: Row) -> Text {

@@ -1,5 +1,6 @@
 // The game that's being played, and everything that the player can do to it.
 import extra/undo
+import ./playback
 import ./rules/family { Walker }
 import ./rules/forecast
 import ./rules/game { Game }
@@ -7,17 +8,24 @@ import ./rules/grid { Cell, cell_at, columns, rows }
 import ./rules/levels
 import ./rules/rocks { Rock }
 import ./rules/throwing { Bank, Throw }
+import ./scene/motion { Event, Scene }
 import ./words
 
 pub data Hand { bank: Bank, rock: Rock }
 
 pub var level = levels.all[0]
-pub var game = @level.start()
+var latest = @level.start()
+
+// The page goes on showing the game from before a move, until the move has played out.
+pub live game = playback.scene?.before else @latest
+pub live is_busy = playback.scene is not none
+
 var history = undo.History<Game>.new()
 pub live can_undo = @history.can_undo()
 
 // What a call would bring about now.
 pub live prospect = @game.next_crossing()
+pub live can_call = not @is_busy and not @prospect.walkers.is_empty()
 
 // The picture shows where a stone would help one of those who have no route.
 var chosen: Walker? = none
@@ -45,7 +53,7 @@ pub live in_hand: Hand? = if @picked is some(hand) and @hands.has(hand) {
 // The keys carry on from the last aim, even once it's no longer shown.
 var last_aim = cell_at(3, rows / 2)
 var is_aiming = false
-pub live aim: Cell? = if @is_aiming { @last_aim } else { none }
+pub live aim: Cell? = if @is_aiming and not @is_busy { @last_aim } else { none }
 pub live outlook = forecast_aim()
 
 fn hands_in(position: Game) -> List<Hand> {
@@ -86,27 +94,38 @@ pub fn nudge_aim(across: Int, down: Int) {
 
 pub fn throw() {
   expected = copy @outlook else return
-  before = copy @game
-  _ = @game.throw(expected.throw) catch _ { panic("a throw that was forecast has been refused") }
-  @history.record(before)
-  @news = words.after_throw(expected)
-  @is_aiming = false
+  var after = copy @latest
+  _ = after.throw(expected.throw) catch _ { panic("a throw that was forecast has been refused") }
+  move_to(after, :throw(expected), words.after_throw(expected))
 }
 
 pub fn call_crossing() {
-  if @prospect.walkers.is_empty() { return }
-  @history.record(@game)
-  crossing = @game.call_crossing()
-  @news = words.after_crossing(crossing.walkers, @game.walkers_on(:sandbank))
+  if not @can_call { return }
+  var after = copy @latest
+  crossing = after.call_crossing()
+  move_to(
+    after,
+    :crossing(crossing),
+    words.after_crossing(crossing.walkers, after.walkers_on(:sandbank)),
+  )
+}
+
+fn move_to(after: Game, event: Event, report: Str) {
+  playback.show(Scene { before: @latest, after, event })
+  @history.record(@latest)
+  @latest = after
+  @news = report
   @is_aiming = false
 }
 
 pub fn take_back() {
-  if @history.undo(edit @game) { @news = "That's been taken back." }
+  playback.stop()
+  if @history.undo(edit @latest) { @news = "That's been taken back." }
 }
 
 pub fn start_over() {
-  @game = @level.start()
+  playback.stop()
+  @latest = @level.start()
   @history.clear()
   @picked = none
   @chosen = none

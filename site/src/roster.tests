@@ -1,5 +1,5 @@
 import test_tabs { css }
-import ./helpers { news, open, throw_at }
+import ./helpers { call_crossing, news, open, throw_at }
 
 with test_tabs
 
@@ -10,7 +10,7 @@ test "the roster and the trails say who can cross, and a call takes just those" 
   expect tab.texts(css(".member .state")) == ["No route", "No route", "Can cross", "Can cross"]
   expect tab.count(css(".trail")) == 2 and tab.count(css(".trail.mom")) == 1
 
-  tab.click("Call the crossing")
+  call_crossing(tab)
   expect tab.texts(css(".member .state")) == ["No route", "No route", "Ashore", "Ashore"]
   expect news(tab) == "Mom and Uncle crossed. Pip and Gran had no route, and stayed behind."
   expect tab.count(css(".trail")) == 0 and tab.is_disabled("Call the crossing")

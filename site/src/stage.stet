@@ -1,10 +1,12 @@
 // The picture of the estuary, and aiming at it with a mouse, a finger or the keys.
 import ./play
+import ./playback
 import ./rules/grid { Cell }
 import ./rules/throwing { Bank }
 import ./scene/actors { Family, Heap }
 import ./scene/aiming { Preview, Reach }
 import ./scene/camera { Camera, Point }
+import ./scene/effects { Ripples, Thrown }
 import ./scene/stones { Stack, stone_cells }
 import ./scene/terrain { Soundings, Terrain }
 import ./scene/trails { NextSteps, Trails }
@@ -78,10 +80,10 @@ view Picture() {
       tide={@estuary.tide}
       camera={@camera}
     />
-    if play.in_hand is some(hand) {
+    if play.in_hand is some(hand) and not play.is_busy {
       <Reach bank={hand.bank} rock={hand.rock} camera={@camera}/>
     }
-    if play.followed is some(walker) {
+    if play.followed is some(walker) and not play.is_busy {
       <NextSteps walker={walker} estuary={@estuary} camera={@camera}/>
     }
     <Trails crossing={play.prospect} estuary={@estuary} camera={@camera}/>
@@ -90,9 +92,22 @@ view Picture() {
     }
     <Soundings estuary={@estuary} camera={@camera}/>
     for bank in Bank.all { <Heap game={play.game} bank={bank} camera={@camera}/> }
-    <Family actors={actors.at_rest(play.game, @camera)}/>
+    if playback.splash is some(splash) {
+      <Ripples key={splash.number} at={@camera.middle(splash.cell)}/>
+    }
+    <Action/>
     if play.outlook is some(forecast) {
       <Preview forecast={forecast} estuary={@estuary} camera={@camera}/>
     }
   </g>
+}
+
+// Only this part is drawn again for each frame.
+view Action() {
+  if playback.scene is some(scene) {
+    <Family actors={actors.in_scene(scene, playback.seconds, @camera)}/>
+    if scene.missile(playback.seconds, @camera) is some(missile) { <Thrown missile={missile}/> }
+  } else {
+    <Family actors={actors.at_rest(play.game, @camera)}/>
+  }
 }

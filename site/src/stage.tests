@@ -1,7 +1,20 @@
-import test_tabs { css, open_blank_tab }
+import test_tabs { css, open_blank_tab, wait }
 import ./helpers { height_at, hover, open, tide }
 
 with test_tabs
+
+test "a click throws at the space under the pointer, and a double click throws once" {
+  tab = open()
+  hover(tab, 4, 3)
+  expect tab.texts(css(".ghost-rock text")) == ["+6"]
+  for _ in 0..2 {
+    tab.pointer_down()
+    tab.pointer_up()
+  }
+
+  wait(2s)
+  expect height_at(tab, 4, 3) == "+6" and tide(tab) == "Tide 1"
+}
 
 test "a press that's dragged away, or a right click, throws nothing" {
   tab = open()
@@ -10,6 +23,7 @@ test "a press that's dragged away, or a right click, throws nothing" {
   hover(tab, 6, 5)
   tab.pointer_up()
   tab.right_click(css("#estuary"))
+  wait(2s)
   expect tide(tab) == "Tide 0"
 }
 
@@ -17,6 +31,7 @@ test "the arrow keys aim, stop at the edge, and Enter throws" {
   tab = open()
   tab.press("enter")
   for key in ["right", "right", "up", "up", "up", "up", "enter"] { tab.press(key) }
+  wait(2s)
   expect height_at(tab, 4, 0) == "+3" and tide(tab) == "Tide 1"
 }
 
@@ -30,13 +45,16 @@ test "on a phone the first tap aims and the second throws, unless it's interrupt
   (x, y) = (331.0, 530.0)
   tab.finger_down(css("#estuary"), x, y)
   tab.finger_up()
+  wait(2s)
   expect tab.texts(css(".ghost-rock text")) == ["+6"] and tide(tab) == "Tide 0"
 
   tab.finger_down(css("#estuary"), x, y)
   tab.cancel_touch()
+  wait(2s)
   expect tide(tab) == "Tide 0"
 
   tab.finger_down(css("#estuary"), x, y)
   tab.finger_up()
+  wait(2s)
   expect height_at(tab, 4, 3) == "+6"
 }

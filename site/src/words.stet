@@ -29,6 +29,11 @@ pub fn after_throw(forecast: Forecast) -> Text {
     + about(forecast.cut_off, "can no longer cross")
 }
 
+pub fn during_crossing(walkers: [Walker]) -> Text {
+  if walkers.size < 2 { return "{names(walkers)} sets out alone." }
+  "{walkers[0].title} has first choice of route, and then {names(walkers[1..])}."
+}
+
 pub fn after_crossing(crossed: [Walker], waiting: [Walker]) -> Text {
   "{names(crossed)} crossed." + about(waiting, "had no route, and stayed behind")
 }

@@ -152,8 +152,13 @@ fn step_on(walks: [Walk], free: [Cell], stride: Int) -> List<Walk> {
   longer
 }
 
-// People like even steps, and would rather wait on the bank than on a stone.
+// People like steps that are few, even and straight, and would rather wait on the bank than a
+// stone.
 fn effort_of_step(from: Cell, to: Cell) -> Int {
+  if from == to {
+    return if to.is_bank() { 0 } else { 1 }
+  }
+
   spaces = distance(from, to)
-  4 * spaces * spaces + (if to.is_bank() { 0 } else { 1 })
+  20 + 4 * spaces * spaces + (to.half_rows() - from.half_rows()).abs()
 }

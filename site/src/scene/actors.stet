@@ -1,8 +1,9 @@
-// The family and their rocks, as they stand on the banks.
+// The family and their rocks.
 import ../rules/family { Walker }
 import ../rules/game { Game }
 import ../rules/throwing { Bank }
 import ./camera { Camera }
+import ./motion { Scene }
 import ./people { Figure, Pose }
 import ./places
 import ./stones { Lump }
@@ -11,6 +12,10 @@ pub data Actor { key walker: Walker, pose: Pose }
 
 pub fn at_rest(game: Game, camera: Camera) -> List<Actor> {
   Walker.all.map(walker => Actor { walker, pose: places.standing(game, walker, camera) })
+}
+
+pub fn in_scene(scene: Scene, seconds: F64, camera: Camera) -> List<Actor> {
+  Walker.all.map(walker => Actor { walker, pose: scene.pose(walker, seconds, camera) })
 }
 
 pub view Family(actors: [Actor]) {
