@@ -30,6 +30,10 @@ body { background: var(--paper); }
 
 .stage { position: relative; overflow: hidden; }
 
+dialog { background: var(--paper); color: var(--ink); }
+dialog h2 { font: 700 24px/1.2 var(--font-heading); }
+dialog > header { display: flex; align-items: center; justify-content: space-between; }
+
 /* The small headings over the controls. */
 .dock h2 {
   margin: 0 0 7px;

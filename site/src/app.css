@@ -17,6 +17,8 @@
 .gauge .covered { background: var(--sea); }
 .gauge .par { box-shadow: 0 2px 0 var(--paper), 0 5px 0 var(--primary); }
 
+.heading nav { display: flex; gap: 6px; }
+
 .news {
   margin: 0;
   padding: 8px 16px;
@@ -39,8 +41,7 @@
 }
 
 .orders { display: grid; grid-template-columns: repeat(2, 1fr); gap: 6px; }
-.orders button { border-color: var(--line); }
-.orders button:not(.call) { background: #fffdf7; }
+nav button, .orders button:not(.call) { border: 1px solid var(--line); background: #fffdf7; }
 .call { grid-column: 1 / -1; height: 48px; font-size: 16px; font-weight: 700; }
 
 @media (hover: none) {
@@ -60,5 +61,6 @@
   .orders { display: flex; flex-basis: 100%; }
   .orders button { height: 42px; }
   .call { flex: 1; font-size: 15px; }
-  .orders span { position: absolute; width: 1px; height: 1px; overflow: hidden; clip-path: inset(50%); }
+  nav button { padding: 0; width: 36px; }
+  nav span, .orders span { position: absolute; width: 1px; height: 1px; overflow: hidden; clip-path: inset(50%); }
 }

@@ -1,6 +1,8 @@
 // The page: a heading, the estuary, a line of news and the controls.
 import icons { Icon }
 import widgets/shortcuts { Command }
+import ./atlas { Atlas }
+import ./ending { Ending }
 import ./piles { Piles }
 import ./play
 import ./playback
@@ -39,8 +41,9 @@ view Page() {
     class="game light"
     on.keydown={if @listener.press(event, commands) is some(key) { obey(key) }}
   >
+    <title>"{play.level.title} · Stones Before the Tide"</title>
     <Heading/>
-    <div class="stage"><Stage/></div>
+    <div class="stage"><Stage/><Ending/></div>
     <News/>
     <div class="dock">
       <Roster/>
@@ -51,6 +54,8 @@ view Page() {
 }
 
 view Heading() {
+  var is_choosing = false
+
   <header class="heading">
     <hgroup>
       <p>"Stones Before the Tide"</p>
@@ -62,7 +67,13 @@ view Heading() {
       high_water={play.game.high_water}
       par={play.level.par()}
     />
+    <nav>
+      <button on.click={@is_choosing = true}>
+        <Icon name={icons.map}/><span>"Estuaries"</span>
+      </button>
+    </nav>
   </header>
+  if @is_choosing { <Atlas on.close={@is_choosing = false}/> }
 }
 
 view TideGauge(tide: Int, high_water: Int, par: Int) {

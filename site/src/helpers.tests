@@ -1,6 +1,7 @@
 // Steps and questions that the page tests share.
 import test_tabs { BrowserTab, css, open_tab, wait }
 import ./rules/grid { Column, Row, cell_at }
+import ./rules/level { Level }
 import ./scene/camera { Camera }
 
 pub fn open(address: Str = "/") -> BrowserTab {
@@ -52,3 +53,17 @@ pub fn height_at(tab: BrowserTab, column: Column, row: Row) -> Text {
 
 pub fn news(tab: BrowserTab) -> Text { tab.texts(css(".news span:not(.sr-only)")).join("") }
 pub fn tide(tab: BrowserTab) -> Text { tab.texts(css(".gauge strong")).join("") }
+
+pub fn play_solution(tab: BrowserTab, level: Level) {
+  for move in level.solution {
+    match move {
+      :throw(throw) => {
+        tab.click(css("[data-rock='{throw.from.name} {throw.rock.name}']"))
+        throw_at(tab, throw.aim.column, throw.aim.row)
+      }
+      :call => call_crossing(tab)
+    }
+  }
+
+  call_crossing(tab)
+}

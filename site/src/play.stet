@@ -1,11 +1,12 @@
 // The game that's being played, and everything that the player can do to it.
+import router
 import extra/undo
+import ./journey
 import ./playback
 import ./rules/family { Walker }
 import ./rules/forecast
 import ./rules/game { Game }
 import ./rules/grid { Cell, cell_at, columns, rows }
-import ./rules/levels
 import ./rules/rocks { Rock }
 import ./rules/throwing { Bank, Throw }
 import ./scene/motion { Event, Scene }
@@ -13,12 +14,14 @@ import ./words
 
 pub data Hand { bank: Bank, rock: Rock }
 
-pub var level = levels.all[0]
+pub var place = journey.place_in_address()
+pub live level = @place.level()
 var latest = @level.start()
 
 // The page goes on showing the game from before a move, until the move has played out.
 pub live game = playback.scene?.before else @latest
 pub live is_busy = playback.scene is not none
+pub live outcome = @game.outcome()
 
 var history = undo.History<Game>.new()
 pub live can_undo = @history.can_undo()
@@ -103,6 +106,7 @@ pub fn call_crossing() {
   if not @can_call { return }
   var after = copy @latest
   crossing = after.call_crossing()
+  if after.outcome() == :safe { journey.record(@place, after.estuary.tide) }
   move_to(
     after,
     :crossing(crossing),
@@ -131,4 +135,17 @@ pub fn start_over() {
   @chosen = none
   @is_aiming = false
   @news = ""
+}
+
+task follow_address {
+  restart on router.url
+
+  wanted = journey.place_in_address()
+  if wanted != @place {
+    @place = wanted
+    start_over()
+  }
+
+  // A bare address would lead somewhere else after a win, so Back needs the full one.
+  router.replace(wanted.link())
 }

@@ -108,6 +108,8 @@ view Action() {
     <Family actors={actors.in_scene(scene, playback.seconds, @camera)}/>
     if scene.missile(playback.seconds, @camera) is some(missile) { <Thrown missile={missile}/> }
   } else {
-    <Family actors={actors.at_rest(play.game, @camera)}/>
+    <g class.cheering={play.outcome == :safe}>
+      <Family actors={actors.at_rest(play.game, @camera)}/>
+    </g>
   }
 }

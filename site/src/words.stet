@@ -47,8 +47,20 @@ fn about(walkers: [Walker], news: Str) -> Text {
   if walkers.is_empty() { "" } else { " {names(walkers)} {news}." }
 }
 
+pub fn score(throws: Int, par: Int, best: Int) -> Text {
+  verdict = if throws == par {
+    "right on par"
+  } else {
+    "{(throws - par).abs()} {if throws < par { "under" } else { "over" }} par"
+  }
+
+  "Everyone crossed after {throws.with_noun("throw", "throws")}, which is {verdict}."
+    + (if best < throws { " Your best is {best}." } else { "" })
+}
+
 pub table excuse(refusal: Refusal) -> Str {
   :none_left    => "None left"
+  :all_ashore   => "Not needed"
   :nobody_there => "Nobody there"
   :too_heavy    => "Too heavy for Pip"
   :not_in_water => "Aim at the water"

@@ -5,7 +5,7 @@ import ./family { Walker }
 import ./rocks { Rock }
 import ./throwing { Bank, Flight, Throw }
 
-pub type Refusal = none_left | nobody_there | too_heavy | not_in_water
+pub type Refusal = none_left | all_ashore | nobody_there | too_heavy | not_in_water
 pub type Outcome = undecided | safe | stranded
 
 pub type Game {
@@ -47,6 +47,7 @@ pub fn Game.obstacle(self, bank: Bank, rock: Rock) -> Refusal? {
   claim if result is none { @pile(bank).has(rock) }
 
   if not @pile(bank).has(rock) { return :none_left }
+  if @walkers_on(:sandbank).is_empty() { return :all_ashore }
   thrower = @thrower(bank) else return :nobody_there
   if rock.is_heavy and not thrower.is_grown { :too_heavy } else { none }
 }

@@ -11,7 +11,11 @@ import ./stones { Lump }
 pub data Actor { key walker: Walker, pose: Pose }
 
 pub fn at_rest(game: Game, camera: Camera) -> List<Actor> {
-  Walker.all.map(walker => Actor { walker, pose: places.standing(game, walker, camera) })
+  arms = if game.walkers_on(:sandbank).is_empty() { 145.0 } else { 12.0 }
+  Walker.all.map(walker => Actor {
+    walker,
+    pose: Pose { ..places.standing(game, walker, camera), arms },
+  })
 }
 
 pub fn in_scene(scene: Scene, seconds: F64, camera: Camera) -> List<Actor> {

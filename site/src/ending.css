@@ -1,0 +1,24 @@
+.ending {
+  position: absolute;
+  top: 50%;
+  left: 50%;
+  display: grid;
+  gap: 8px;
+  width: min(24rem, 100% - 32px);
+  padding: 22px 24px;
+  border-radius: 20px;
+  background: var(--paper);
+  box-shadow: 0 14px 40px rgb(10 35 55 / 0.45);
+  text-align: center;
+  translate: -50% -50%;
+  animation: surface 0.45s ease-out;
+}
+
+.award { font-size: 42px; line-height: 1; }
+h2 { margin: 0; font: 700 28px/1.2 var(--font-heading); }
+p { margin: 0; }
+footer { display: flex; gap: 8px; justify-content: center; margin-top: 8px; }
+
+@keyframes surface {
+  from { opacity: 0; transform: translateY(24px); }
+}

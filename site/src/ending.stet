@@ -1,0 +1,42 @@
+// The card that's laid over the picture when a game is decided.
+import ./journey
+import ./play
+import ./rules/records
+import ./stars { Stars }
+import ./words
+
+pub view Ending() {
+  match play.outcome {
+    :safe => <Safe throws={play.game.estuary.tide} par={play.level.par()}/>
+    :stranded => <Stranded/>
+    :undecided => {}
+  }
+}
+
+view Safe(throws: Int, par: Int) {
+  <section class="ending" aria-label="The result">
+    <div class="award"><Stars earned={records.stars(throws, par)}/></div>
+    <h2>"Home and dry!"</h2>
+    <p>{words.score(throws, par, journey.best(play.place) else throws)}</p>
+    <footer>
+      <button on.click={play.start_over()}>"Play again"</button>
+      if play.place.next() is some(next) {
+        <a class="button primary" autofocus href={next.link()}>"Next estuary"</a>
+      }
+    </footer>
+  </section>
+}
+
+view Stranded() {
+  <section class="ending" aria-label="The result">
+    <h2>"Cut off by the tide"</h2>
+    <p>
+      "There's no rock left that anyone can throw, so "
+      "{words.names(play.game.walkers_on(:sandbank))} will have to wait for the ferry."
+    </p>
+    <footer>
+      <button on.click={play.take_back()}>"Take that back"</button>
+      <button class="primary" autofocus on.click={play.start_over()}>"Try again"</button>
+    </footer>
+  </section>
+}

@@ -1,0 +1,59 @@
+import test_tabs { BrowserTab, css, role }
+import ./helpers { call_crossing, open, play_solution, throw_at, tide }
+import ./rules/levels
+
+with test_tabs
+
+fn win_first(tab: BrowserTab, wasted: Int) {
+  for _ in 0..wasted { throw_at(tab, 1, 0) }
+  throw_at(tab, 4, 3)
+  throw_at(tab, 8, 3)
+  call_crossing(tab)
+}
+
+fn verdict(tab: BrowserTab) -> Text { tab.texts(css(".ending p")).join("") }
+
+test "a crossing in par earns three stars, and leads to the next estuary" {
+  tab = open()
+  win_first(tab, 0)
+  expect verdict(tab) == "Everyone crossed after 2 throws, which is right on par."
+  expect tab.is_visible(role(:img, "3 of 3 stars"))
+  tab.click("Next estuary")
+  expect tab.texts(css("h1")) == ["Heavy Going"] and tide(tab) == "Tide 0"
+  expect tab.is_disabled("Undo") and verdict(tab) == ""
+  tab.back()
+  expect tab.texts(css("h1")) == ["First Stones"]
+}
+
+test "the best result outlasts a worse one, and a reload" {
+  tab = open()
+  win_first(tab, 1)
+  expect tab.is_visible(role(:img, "2 of 3 stars"))
+  tab.click("Play again")
+  win_first(tab, 2)
+  expect verdict(tab) == "Everyone crossed after 4 throws, which is 2 over par. Your best is 3."
+  expect tab.is_visible(role(:img, "1 of 3 stars"))
+
+  tab.visit("/")
+  expect tab.texts(css("h1")) == ["Heavy Going"]
+  tab.click("Estuaries")
+  expect tab.texts(css(".atlas small"))[..2] == ["Best 3 · par 2", "Par 4"]
+}
+
+test "when the rocks run out, those who can still cross, and the rest are cut off" {
+  tab = open()
+  for _ in 0..4 { throw_at(tab, 1, 0) }
+  expect verdict(tab) == ""
+  call_crossing(tab)
+  expect verdict(tab)
+    == "There's no rock left that anyone can throw, so Pip and Gran will have to wait for the ferry."
+  expect tab.stored_keys(:local).is_empty()
+  tab.click("Take that back")
+  expect verdict(tab) == "" and tide(tab) == "Tide 4"
+}
+
+test "nothing more can be thrown once everyone is ashore" {
+  tab = open("/?estuary=5")
+  play_solution(tab, levels.all[4])
+  expect tab.count(css(".rock:not(:disabled)")) == 0
+}
