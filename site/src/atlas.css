@@ -1,4 +1,4 @@
-.atlas { width: min(50rem, 100% - 16px); max-width: none; }
+.atlas { width: min(58rem, 100% - 16px); max-width: none; }
 
 ol {
   display: grid;

@@ -10,6 +10,9 @@ import ./scene/terrain { Terrain }
 import ./stars { Stars }
 
 pub view Atlas(on.close) {
+  var today = journey.todays_place()
+  var surprise = journey.random_place()
+
   <Dialog class="atlas" aria-label="Estuaries" on.close={on.close()}>
     <header>
       <h2>"Estuaries"</h2>
@@ -27,6 +30,8 @@ pub view Atlas(on.close) {
           />
         </li>
       }
+      <li><Entry place={@today} label="Today's tide" on.choose={on.close()}/></li>
+      <li><Entry place={@surprise} label="Somewhere wild" on.choose={on.close()}/></li>
     </ol>
   </Dialog>
 }

@@ -1,5 +1,7 @@
-import test_tabs { css, role }
+import test_tabs { css, open_blank_tab, role }
+import time
 import ./helpers { open, play_solution, throw_at, tide }
+import ./rules/wild
 
 with test_tabs
 
@@ -15,7 +17,7 @@ test "choosing an estuary opens it afresh, but choosing the open one keeps its g
 }
 
 test "an address that makes no sense opens the first estuary" {
-  tab = open("/?estuary={each("0", "10", "-1", "x", "")}")
+  tab = open("/?{each("estuary=0", "estuary=10", "estuary=x", "wild=-1", "wild=99999999999")}")
   expect tab.texts(css("h1")) == ["First Stones"]
 }
 
@@ -27,4 +29,25 @@ test "every estuary can be won from the page" {
     expect tab.is_visible(role(:img, "3 of 3 stars"))
     tab.close()
   }
+}
+
+test "a wild estuary is the same for anyone who has its address, and keeps its own best" {
+  tab = open("/?wild=42")
+  expect tab.texts(css("h1")) == [wild.level(42).title]
+  play_solution(tab, wild.level(42))
+  expect tab.is_visible(role(:img, "3 of 3 stars"))
+  expect (tab.stored(:local, "stones-before-the-tide") else "").contains("wild=42")
+  tab.click("Next estuary")
+  expect tab.address().contains("?wild=")
+    and not tab.address().ends_with("=42")
+    and tide(tab) == "Tide 0"
+}
+
+test "today's tide is numbered by the date" {
+  tab = open_blank_tab()
+  tab.set_time_zone("UTC")
+  tab.visit("/")
+  tab.click("Estuaries")
+  tab.click(css(".atlas li:nth-child(10) a"))
+  expect tab.address().ends_with("?wild={"{time.date(Clock.now())}".replace("-", "")}")
 }

@@ -1,4 +1,5 @@
 // The card that's laid over the picture when a game is decided.
+import router
 import ./journey
 import ./play
 import ./rules/records
@@ -20,9 +21,9 @@ view Safe(throws: Int, par: Int) {
     <p>{words.score(throws, par, journey.best(play.place) else throws)}</p>
     <footer>
       <button on.click={play.start_over()}>"Play again"</button>
-      if play.place.next() is some(next) {
-        <a class="button primary" autofocus href={next.link()}>"Next estuary"</a>
-      }
+      <button class="primary" autofocus on.click={router.push(play.place.next().link())}>
+        "Next estuary"
+      </button>
     </footer>
   </section>
 }

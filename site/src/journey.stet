@@ -1,34 +1,48 @@
 // Which estuary is open, which is kept in the address, and how the player has done at each.
+import locale
 import router
 import storage
 import ./rules/level { Level }
 import ./rules/levels
 import ./rules/records { Records }
+import ./rules/wild
 
-// The charted estuaries are numbered from 1.
-pub type Place = charted(Int)
+// The charted estuaries are numbered from 1, and a wild one is made up from its number.
+pub type Place = charted(Int) | wild(u32)
+
+// Everyone gets the same wild estuary on the same date.
+pub fn todays_place() -> Place {
+  date = locale.local_date(Clock.now()) else return random_place()
+  :wild(u32(date.year * 10_000 + date.month * 100 + date.day))
+}
+
+pub fn random_place() -> Place { :wild(u32(Random.below(1_000_000))) }
 
 pub fn Place.level(self) -> Level {
   match self {
     :charted(number) => levels.all[number - 1]
+    :wild(seed) => wild.level(seed)
   }
 }
 
 pub fn Place.link(self) -> Href {
   match self {
     :charted(number) => "?estuary={number}"
+    :wild(seed) => "?wild={seed}"
   }
 }
 
-pub fn Place.next(self) -> Place? {
+pub fn Place.next(self) -> Place {
   match self {
-    :charted(number) => if number < levels.all.size { :charted(number + 1) } else { none }
+    :charted(number) if number < levels.all.size => :charted(number + 1)
+    else => random_place()
   }
 }
 
 fn Place.key(self) -> Text {
   match self {
     :charted(number) => "estuary={number}"
+    :wild(seed) => "wild={seed}"
   }
 }
 
@@ -41,8 +55,13 @@ pub fn record(place: Place, throws: Int) {
   @saved.change(it => it.add(name, throws))
 }
 
-// An address that names no estuary leads to the first one that hasn't been crossed.
+// An address that names no estuary leads to the first one that hasn't been crossed, or to
+// today's if they all have.
 pub fn place_in_address() -> Place {
+  if router.query("wild")?.to_int() is some(number) and u32.of(number) is some(seed) {
+    return :wild(seed)
+  }
+
   if router.query("estuary")?.to_int() is some(number) and 1 <= number <= levels.all.size {
     return :charted(number)
   }
@@ -51,5 +70,5 @@ pub fn place_in_address() -> Place {
     if best(:charted(number)) is none { return :charted(number) }
   }
 
-  :charted(1)
+  todays_place()
 }
