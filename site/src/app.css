@@ -40,8 +40,9 @@
   padding: 12px 16px 14px;
 }
 
-.orders { display: grid; grid-template-columns: repeat(2, 1fr); gap: 6px; }
+.orders { display: grid; grid-template-columns: repeat(3, auto); gap: 6px; }
 nav button, .orders button:not(.call) { border: 1px solid var(--line); background: #fffdf7; }
+.orders button[aria-pressed="true"] { border-color: var(--ink); background: #ffe9a8; }
 .call { grid-column: 1 / -1; height: 48px; font-size: 16px; font-weight: 700; }
 
 @media (hover: none) {

@@ -1,8 +1,10 @@
 // The page: a heading, the estuary, a line of news and the controls.
 import icons { Icon }
-import widgets/shortcuts { Command }
+import widgets/shortcuts
 import ./atlas { Atlas }
 import ./ending { Ending }
+import ./help { Help }
+import ./keys
 import ./piles { Piles }
 import ./play
 import ./playback
@@ -10,36 +12,12 @@ import ./roster { Roster }
 import ./stage { Stage }
 import ./words
 
-type Key = left | right | up | down | next_rock | call | take_back
-
-const commands: List<Command<Key>> = [
-  Command { id: :left, label: "Aim left", keys: "left" },
-  Command { id: :right, label: "Aim right", keys: "right" },
-  Command { id: :up, label: "Aim up", keys: "up" },
-  Command { id: :down, label: "Aim down", keys: "down" },
-  Command { id: :next_rock, label: "Pick another rock", keys: "r" },
-  Command { id: :call, label: "Call the crossing", keys: "c" },
-  Command { id: :take_back, label: "Undo", keys: "u" },
-]
-
-fn obey(key: Key) {
-  match key {
-    :left => stage.steer(-1, 0)
-    :right => stage.steer(1, 0)
-    :up => stage.steer(0, -1)
-    :down => stage.steer(0, 1)
-    :next_rock => play.pick_next()
-    :call => play.call_crossing()
-    :take_back => play.take_back()
-  }
-}
-
 view Page() {
   var listener = shortcuts.Listener()
 
   <main
     class="game light"
-    on.keydown={if @listener.press(event, commands) is some(key) { obey(key) }}
+    on.keydown={if @listener.press(event, keys.commands) is some(key) { keys.obey(key) }}
   >
     <title>"{play.level.title} · Stones Before the Tide"</title>
     <Heading/>
@@ -55,6 +33,7 @@ view Page() {
 
 view Heading() {
   var is_choosing = false
+  var is_learning = false
 
   <header class="heading">
     <hgroup>
@@ -71,9 +50,13 @@ view Heading() {
       <button on.click={@is_choosing = true}>
         <Icon name={icons.map}/><span>"Estuaries"</span>
       </button>
+      <button class="icon" aria-label="How to play" on.click={@is_learning = true}>
+        <Icon name={icons.circle_question_mark}/>
+      </button>
     </nav>
   </header>
   if @is_choosing { <Atlas on.close={@is_choosing = false}/> }
+  if @is_learning { <Help on.close={@is_learning = false}/> }
 }
 
 view TideGauge(tide: Int, high_water: Int, par: Int) {
@@ -120,6 +103,9 @@ view Orders() {
     </button>
     <button disabled={not play.can_undo} on.click={play.start_over()}>
       <Icon name={icons.rotate_ccw}/><span>"Restart"</span>
+    </button>
+    <button aria-pressed={play.shows_hint} on.click={play.toggle_hint()}>
+      <Icon name={icons.flag}/><span>"Hint"</span>
     </button>
   </div>
 }

@@ -36,3 +36,32 @@ test "Undo takes back one throw with its mark, and Restart takes back all" {
   tab.click("Restart")
   expect height_at(tab, 4, 3) == "−2" and tab.is_disabled("Undo")
 }
+
+test "the hint flags where the rocks stop, and isn't carried to the next estuary" {
+  tab = open("/?estuary=3")
+  tab.click("Hint")
+  expect tab.count(css(".flag")) == 4 and tab.texts(css("[data-flag='10,5']")) == ["1"]
+  tab.click("Estuaries")
+  tab.click(css(".atlas li:nth-child(4) a"))
+  expect tab.count(css(".flag")) == 0
+  tab.press("h")
+  expect tab.texts(css(".flag")) == ["1", "2"]
+}
+
+test "R goes round the rocks, and the preview follows the one in hand" {
+  tab = open("/?estuary=3")
+  aim_at(tab, 7, 4)
+  expect news(tab) == "The cobble will stand 5 marks above the water. Uncle could then cross."
+  tab.press("r")
+  expect news(tab).starts_with("The slab will skid on and stand 4 marks above the water.")
+  tab.press("r")
+  expect tab.texts(css(".rock[aria-pressed=true] strong")) == ["Cobble"]
+}
+
+test "keys do nothing to the game while the rules are open" {
+  tab = open()
+  tab.click("How to play")
+  tab.press("c")
+  tab.press("escape")
+  expect tab.count(css("dialog")) == 0 and tab.is_disabled("Undo")
+}

@@ -40,6 +40,8 @@ pub live followed: Walker? = if @chosen is some(walker) and @stuck.has(walker) {
   @stuck.first()
 }
 
+pub var shows_hint = false
+
 // What happened last.
 pub var news = ""
 
@@ -68,6 +70,16 @@ fn hands_in(position: Game) -> List<Hand> {
 fn forecast_aim() -> forecast.Forecast? {
   hand = try @in_hand
   forecast.of(@game, Throw { from: hand.bank, rock: hand.rock, aim: try @aim })
+}
+
+pub fn toggle_hint() {
+  @shows_hint = not @shows_hint
+  @is_aiming = false
+  @news = if @shows_hint {
+    "Rocks that come to rest at the flags can get everyone across in par."
+  } else {
+    ""
+  }
 }
 
 pub fn follow(walker: Walker) { @chosen = walker }
@@ -143,6 +155,7 @@ task follow_address {
   wanted = journey.place_in_address()
   if wanted != @place {
     @place = wanted
+    @shows_hint = false
     start_over()
   }
 

@@ -9,7 +9,7 @@ import ./scene/camera { Camera, Point }
 import ./scene/effects { Ripples, Thrown }
 import ./scene/stones { Stack, stone_cells }
 import ./scene/terrain { Soundings, Terrain }
-import ./scene/trails { NextSteps, Trails }
+import ./scene/trails { Flags, NextSteps, Trails }
 
 var camera = camera_for_window()
 
@@ -91,6 +91,7 @@ view Picture() {
       <Stack estuary={@estuary} cell={cell} camera={@camera}/>
     }
     <Soundings estuary={@estuary} camera={@camera}/>
+    if play.shows_hint { <Flags cells={play.level.hint()} camera={@camera}/> }
     for bank in Bank.all { <Heap game={play.game} bank={bank} camera={@camera}/> }
     if playback.splash is some(splash) {
       <Ripples key={splash.number} at={@camera.middle(splash.cell)}/>

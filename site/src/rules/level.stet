@@ -1,7 +1,7 @@
 // An estuary to play, with its rocks and one known way across.
 import ./estuary { Estuary }
 import ./game { Game }
-import ./grid { Column, Row, cell_at }
+import ./grid { Cell, Column, Row, cell_at }
 import ./rocks { Rock }
 import ./throwing { Throw }
 
@@ -29,6 +29,12 @@ pub fn Level.start(self) -> Game { Game(@estuary, @sandbank_pile, @shore_pile) }
 
 // The number of throws to match or beat.
 pub fn Level.par(self) -> Int { @solution.count(move => move is :throw(_)) }
+
+// The spaces where the solution's rocks come to rest.
+pub fn Level.hint(self) -> List<Cell> {
+  game = @solved() else return []
+  game.estuary.stones[@estuary.stones.size..].map(stone => stone.cell)
+}
 
 // The game as it ends when the solution is played. It's none if the rules refuse one of its throws.
 pub fn Level.solved(self) -> Game? {

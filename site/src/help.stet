@@ -1,0 +1,61 @@
+// The rules, in a dialog.
+import icons { Icon }
+import widgets/dialog { Dialog }
+import widgets/shortcuts
+import ./keys
+import ./rules/rocks { Rock }
+import ./scene/stones { Lump }
+
+table character(rock: Rock) -> Str {
+  :boulder => "It's heavy, and takes a grown-up to lift."
+  :cobble  => "It flies the farthest, and stays where it lands."
+  :slab    => "It skids up to three more, unless it lands on a stone or runs into one."
+}
+
+pub view Help(on.close) {
+  <Dialog class="help" aria-label="How to play" on.close={on.close()}>
+    <header>
+      <h2>"How to play"</h2>
+      <button class="ghost icon" aria-label="Close" on.click={on.close()}>
+        <Icon name={icons.x}/>
+      </button>
+    </header>
+    <p>"Get the whole family from the sandbank to the shore, in as few throws as you can."</p>
+    <ol>
+      <li>
+        <b>"Read the water. "</b>
+        "Each number is a height in marks, above or below the tide. Only a plus is dry."
+      </li>
+      <li>
+        <b>"Throw a rock. "</b>
+        "It adds its height to the space where it stops, even on top of another. "
+        "Then the tide rises one mark, and every number drops by one."
+      </li>
+      <li>
+        <b>"Mind their strides. "</b>
+        "Pip can step two spaces, and Uncle five. The rings show where a stone would take someone farther."
+      </li>
+      <li>
+        <b>"Call the crossing. "</b>
+        "Everyone who has a route takes it, one to a stone, and the shortest legs choose first. "
+        "The rest wait, and you can go on throwing."
+      </li>
+    </ol>
+    <ul class="kinds">
+      for rock in Rock.all {
+        <li>
+          <svg viewBox="-34 -48 68 68" aria-hidden="true">
+            <Lump rock={rock} marks={rock.height}/>
+          </svg>
+          <b>{rock.title}</b>
+          "{rock.height} marks high, and falls short beyond {rock.reach} spaces. {character(rock)}"
+        </li>
+      }
+    </ul>
+    <details>
+      <summary>"Playing with the keyboard"</summary>
+      <p>"Aim with the arrow keys, and then throw with Enter or Space."</p>
+      <shortcuts.Sheet commands={keys.commands}/>
+    </details>
+  </Dialog>
+}

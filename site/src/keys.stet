@@ -1,0 +1,30 @@
+// The keyboard's shortcuts.
+import widgets/shortcuts { Command }
+import ./play
+import ./stage
+
+pub type Key = left | right | up | down | next_rock | call | take_back | hint
+
+pub const commands: List<Command<Key>> = [
+  Command { id: :left, label: "Aim left", keys: "left" },
+  Command { id: :right, label: "Aim right", keys: "right" },
+  Command { id: :up, label: "Aim up", keys: "up" },
+  Command { id: :down, label: "Aim down", keys: "down" },
+  Command { id: :next_rock, label: "Pick another rock", keys: "r" },
+  Command { id: :call, label: "Call the crossing", keys: "c" },
+  Command { id: :take_back, label: "Undo", keys: "u" },
+  Command { id: :hint, label: "Show or hide the hint", keys: "h" },
+]
+
+pub fn obey(key: Key) {
+  match key {
+    :left => stage.steer(-1, 0)
+    :right => stage.steer(1, 0)
+    :up => stage.steer(0, -1)
+    :down => stage.steer(0, 1)
+    :next_rock => play.pick_next()
+    :call => play.call_crossing()
+    :take_back => play.take_back()
+    :hint => play.toggle_hint()
+  }
+}
