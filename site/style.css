@@ -47,3 +47,7 @@ dialog > header { display: flex; align-items: center; justify-content: space-bet
 @media (orientation: portrait) {
   .game { grid-template-rows: auto minmax(400px, 1fr) auto auto; }
 }
+
+@media (prefers-reduced-motion: reduce) {
+  .stage * { animation: none !important; transition: none !important; }
+}

@@ -7,6 +7,7 @@ import ./scene/actors { Family, Heap }
 import ./scene/aiming { Preview, Reach }
 import ./scene/camera { Camera, Point }
 import ./scene/effects { Ripples, Thrown }
+import ./scene/scenery { Ferry, Gulls, Scenery, TidePost }
 import ./scene/stones { Stack, stone_cells }
 import ./scene/terrain { Soundings, Terrain }
 import ./scene/trails { Flags, NextSteps, Trails }
@@ -80,6 +81,10 @@ view Picture() {
       tide={@estuary.tide}
       camera={@camera}
     />
+    <Scenery camera={@camera}/>
+    if @camera == :wide {
+      <TidePost marks_left={play.game.high_water - @estuary.tide} at={@camera.place(1.2, -0.55)}/>
+    }
     if play.in_hand is some(hand) and not play.is_busy {
       <Reach bank={hand.bank} rock={hand.rock} camera={@camera}/>
     }
@@ -97,6 +102,8 @@ view Picture() {
       <Ripples key={splash.number} at={@camera.middle(splash.cell)}/>
     }
     <Action/>
+    if play.outcome == :stranded { <Ferry camera={@camera}/> }
+    <Gulls camera={@camera}/>
     if play.outlook is some(forecast) {
       <Preview forecast={forecast} estuary={@estuary} camera={@camera}/>
     }
