@@ -49,11 +49,12 @@ nav button, .orders button:not(.call) { border: 1px solid var(--line); backgroun
   .touch-only { display: inline; }
 }
 
-@media (max-width: 700px) {
-  .heading { flex-wrap: wrap; gap: 4px 10px; padding: 8px 12px; }
+@media (max-width: 700px), (max-height: 520px) {
+  .heading { display: grid; grid-template-columns: 1fr auto; gap: 2px 10px; padding: 6px 12px; }
   .heading hgroup p { font-size: 12px; }
   .heading h1 { font-size: 18px; }
-  .tip { flex-basis: 100%; order: 1; font-size: 12.5px; line-height: 1.25; }
+  .heading nav { grid-area: 1 / 2; justify-self: end; }
+  .tip { font-size: 12.5px; line-height: 1.25; }
   .gauge { font-size: 12px; }
 
   /* Its height is fixed, so that the picture doesn't move under a finger. */
@@ -64,4 +65,13 @@ nav button, .orders button:not(.call) { border: 1px solid var(--line); backgroun
   .call { flex: 1; font-size: 15px; }
   nav button { padding: 0; width: 36px; }
   nav span, .orders span { position: absolute; width: 1px; height: 1px; overflow: hidden; clip-path: inset(50%); }
+}
+
+/* On a phone that's on its side, the controls go beside the picture. */
+@media (orientation: landscape) and (max-height: 520px) {
+  .game { grid-template: auto minmax(180px, 1fr) auto / minmax(0, 1fr) 236px; }
+  .dock { grid-area: 1 / 2 / 4; align-content: center; gap: 6px; }
+  .news { height: 38px; }
+  .orders { display: grid; }
+  .orders button { height: 36px; }
 }

@@ -85,7 +85,7 @@ view News() {
       <strong class="touch-only">" Tap it again to throw."</strong>
     } else if play.news.is_empty() {
       <span>
-        "Pick a rock, and aim it at the water. Each number is a height above or below the tide."
+        "Pick a rock, and aim it at the water. Each number is a height against the tide, and a ring marks a next step."
       </span>
     } else {
       <span>{play.news}</span>

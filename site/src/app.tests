@@ -65,3 +65,15 @@ test "keys do nothing to the game while the rules are open" {
   tab.press("escape")
   expect tab.count(css("dialog")) == 0 and tab.is_disabled("Undo")
 }
+
+test "the fullest estuary fits a phone either way up, with its controls in sight" {
+  set_time_limit(120s)
+  tab = open("/?estuary=9")
+  for (width, height) in [(360, 740), (844, 390), (1024, 768)] {
+    tab.resize(width, height)
+    expect not tab.overflows_horizontally(css("html"))
+    for box in tab.bounding_boxes(css(".dock button")) {
+      expect box.x >= 0.0 and box.y + box.height <= F64(height)
+    }
+  }
+}

@@ -1,4 +1,5 @@
-.piles { display: flex; gap: 14px; justify-content: center; }
+.piles { display: flex; gap: 14px; justify-content: center; min-width: 0; }
+.pile { min-width: 0; }
 .pile > div { display: flex; gap: 6px; }
 
 .rock {
@@ -7,8 +8,9 @@
   gap: 0;
   place-items: center;
   place-content: center;
-  width: 94px;
-  height: 88px;
+  width: 96px;
+  min-width: 0;
+  height: 94px;
   padding: 2px;
   border: 2px solid var(--line);
   border-radius: var(--radius);
@@ -26,19 +28,25 @@
 
 .rock:disabled { background: none; opacity: 0.6; }
 .rock:disabled svg { opacity: 0.4; }
-.rock svg { width: 42px; height: 42px; }
+.rock svg { width: 36px; height: 36px; }
 .rock strong { font-size: 14px; }
-.rock small { color: var(--faded); font-size: 11px; }
+.rock small { color: var(--faded); font-size: 11px; line-height: 1.1; }
 .left { position: absolute; top: 4px; right: 6px; font-size: 13px; }
 
-@media (max-width: 700px), (max-height: 520px) {
+@media (max-width: 960px), (max-height: 520px) {
   .piles { gap: 10px; }
-  .pile { flex: 0 1 auto; min-width: 0; }
   .pile > div { gap: 3px; }
-  .rock { flex: 0 1 auto; width: 72px; min-width: 0; height: 68px; }
+  .rock { flex: 0 1 auto; width: 72px; height: 66px; }
   .rock svg { width: 30px; height: 30px; }
   .rock strong { font-size: 12px; }
-  .rock small { font-size: 10px; line-height: 1; }
-  .left { top: 1px; right: 3px; font-size: 11px; }
-  .range { display: none; }
+  .left { top: 0; right: 3px; font-size: 11px; }
+
+  /* There's no room for this, but a screen reader still says it. */
+  .detail { position: absolute; width: 1px; height: 1px; overflow: hidden; clip-path: inset(50%); }
+}
+
+@media (orientation: landscape) and (max-height: 520px) {
+  .piles { flex-direction: column; gap: 6px; }
+  .rock { height: 58px; }
+  .rock svg { width: 22px; height: 22px; }
 }

@@ -39,15 +39,13 @@ view RockButton(hand: Hand) {
     <svg viewBox="-34 -48 68 68" aria-hidden="true"><Lump rock={rock} marks={rock.height}/></svg>
     <b class="left">"×{left}"</b>
     <strong>{rock.title}</strong>
-    <small>
-      if obstacle is some(refusal) {
-        {words.excuse(refusal)}
-      } else {
-        "{rock.height} high"
-        <span class="range">
-          ", flies {rock.reach}" if rock.skid > 0 { "+{rock.skid}" }
-        </span>
-      }
-    </small>
+    <small>"{rock.height} high"</small>
+    if obstacle is some(refusal) {
+      <small class="detail">{words.excuse(refusal)}</small>
+    } else {
+      <small class="detail">
+        "flies {rock.reach}" if rock.skid > 0 { ", skids {rock.skid}" }
+      </small>
+    }
   </button>
 }

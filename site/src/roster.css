@@ -24,13 +24,21 @@
 .ready { color: #14603f; }
 .ashore { color: var(--faded); }
 
-@media (max-width: 700px) {
+@media (max-width: 1240px) {
   .roster { flex-basis: 100%; }
   .roster h2 { display: none; }
+  .roster > div { grid-template-columns: repeat(4, auto); justify-content: center; }
+}
+
+@media (max-width: 700px), (max-height: 520px) {
   .roster > div { grid-template-columns: repeat(4, 1fr); gap: 0; }
   .member { grid-template-columns: 26px auto; gap: 0 3px; height: 38px; padding: 0 4px 0 2px; }
   .member :global(svg) { width: 26px; height: 26px; align-self: center; }
   .who { font-size: 12px; }
   .who small span { display: none; }
   .state { font-size: 11px; }
+}
+
+@media (orientation: landscape) and (max-height: 520px) {
+  .roster > div { grid-template-columns: 1fr 1fr; }
 }

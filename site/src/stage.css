@@ -14,10 +14,3 @@ svg {
 
 svg:focus-visible { outline: 2px solid #fff; outline-offset: -4px; }
 svg > g { pointer-events: none; }
-
-.cheering :global(.figure > g) { animation: cheer 0.35s ease-out 12 alternate; }
-.cheering :global(.pip > g), .cheering :global(.mom > g) { animation-delay: 0.2s; }
-
-@keyframes cheer {
-  to { translate: 0 -10px; }
-}

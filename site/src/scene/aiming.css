@@ -16,3 +16,7 @@
   text-anchor: middle;
   dominant-baseline: central;
 }
+
+@media (orientation: portrait), (max-height: 520px) {
+  .ghost-rock text, .ghost-rock rect { scale: 1.4; }
+}

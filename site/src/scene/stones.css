@@ -20,6 +20,6 @@
 
 .doomed { fill: #a5230e; }
 
-@media (orientation: portrait) {
+@media (orientation: portrait), (max-height: 520px) {
   .clearance { font-size: 23px; }
 }

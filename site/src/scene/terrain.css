@@ -21,6 +21,6 @@
 .dry { fill: #6b4a1c; font-weight: 700; font-style: normal; stroke: #efdba9; stroke-width: 7; stroke-linejoin: round; paint-order: stroke; }
 .doomed { fill: #b3321c; }
 
-@media (orientation: portrait) {
+@media (orientation: portrait), (max-height: 520px) {
   .sounding { font-size: 24px; }
 }

@@ -51,7 +51,8 @@ pub view Flags(cells: [Cell], camera: Camera) {
       data-flag="{cell.column},{cell.row}"
       transform="translate({camera.middle(cell).svg()})"
     >
-      <path class="pole" d="M24 4V-46"/>
+      <ellipse class="footing" rx="24" ry="14"/>
+      <path class="pole" d="M24 0V-46"/>
       <path class="pennant" d="M24-46L58-34L24-22Z"/>
       <text x="34" y="-29">{cells.count(other => other == cell)}</text>
     </g>
