@@ -9,6 +9,7 @@ import ./piles { Piles }
 import ./play
 import ./playback
 import ./roster { Roster }
+import ./sound
 import ./stage { Stage }
 import ./words
 
@@ -52,6 +53,9 @@ view Heading() {
       </button>
       <button class="icon" aria-label="How to play" on.click={@is_learning = true}>
         <Icon name={icons.circle_question_mark}/>
+      </button>
+      <button class="icon" aria-label="Sound" aria-pressed={sound.is_on} on.click={sound.toggle()}>
+        <Icon name={if sound.is_on { icons.volume_2 } else { icons.volume_x }}/>
       </button>
     </nav>
   </header>

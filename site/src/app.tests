@@ -1,5 +1,6 @@
-import test_tabs { css }
-import ./helpers { aim_at, height_at, news, open, throw_at, tide }
+import test_tabs { css, open_tab }
+import ./helpers { aim_at, height_at, news, open, play_solution, throw_at, tide }
+import ./rules/levels
 
 with test_tabs
 
@@ -76,4 +77,16 @@ test "the fullest estuary fits a phone either way up, with its controls in sight
       expect box.x >= 0.0 and box.y + box.height <= F64(height)
     }
   }
+}
+
+test "a game plays through with the sound on, and it stays off once it's been turned off" {
+  set_time_limit(120s)
+  tab = open_tab("/")
+  tab.set_frame_rate(10)
+  expect tab.attribute(css("[aria-label=Sound]"), "aria-pressed") == "true"
+  play_solution(tab, levels.all[0])
+  expect tab.is_visible("Home and dry!") and tab.browser_messages().is_empty()
+  tab.click("Sound")
+  tab.reload()
+  expect tab.attribute(css("[aria-label=Sound]"), "aria-pressed") == "false"
 }

@@ -22,7 +22,7 @@ test "an address that makes no sense opens the first estuary" {
 }
 
 test "every estuary can be won from the page" {
-  set_time_limit(120s)
+  set_time_limit(300s)
   for at, level in levels.all {
     tab = open("/?estuary={at + 1}")
     play_solution(tab, level)

@@ -47,7 +47,7 @@ test "when the rocks run out, those who can still cross, and the rest are cut of
   call_crossing(tab)
   expect verdict(tab)
     == "There's no rock left that anyone can throw, so Pip and Gran will have to wait for the ferry."
-  expect tab.count(css(".ferry")) == 1 and tab.stored_keys(:local).is_empty()
+  expect tab.count(css(".ferry")) == 1 and tab.stored(:local, "stones-before-the-tide") is none
   tab.click("Take that back")
   expect verdict(tab) == "" and tide(tab) == "Tide 4"
 }

@@ -1,12 +1,15 @@
 // Steps and questions that the page tests share.
-import test_tabs { BrowserTab, css, open_tab, wait }
+import test_tabs { BrowserTab, css, open_blank_tab, wait }
 import ./rules/grid { Column, Row, cell_at }
 import ./rules/level { Level }
 import ./scene/camera { Camera }
 
+// The sound is off, since a test that makes any has to run in Chromium.
 pub fn open(address: Str = "/") -> BrowserTab {
-  tab = open_tab(address)
+  tab = open_blank_tab()
   tab.resize(1280, 760)
+  tab.visit(address)
+  tab.store(:local, "stones-before-the-tide-muted", "true")
   tab.set_frame_rate(10)
   tab
 }

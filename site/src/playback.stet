@@ -1,6 +1,9 @@
 // A move takes effect at once, and is then played out here. Stopping the playback loses nothing.
+import ./rules/crossing { Crossing }
+import ./rules/forecast { Forecast }
 import ./rules/grid { Cell }
 import ./scene/motion { Scene }
+import ./sound
 
 pub var scene: Scene? = none
 pub var seconds = 0.0
@@ -12,21 +15,40 @@ pub var splash: Splash? = none
 pub action show(next: Scene) {
   restart if running
 
+  sound.wake()
   @scene = next
   @seconds = 0.0
   if Window.matches_media("(prefers-reduced-motion: reduce)") {
     // The pause keeps a double click from throwing two rocks.
     await sleep(400ms)
   } else {
-    if next.event is :throw(forecast) {
-      await play_until(motion.until_splash)
-      @splash = Splash { number: (@splash?.number else 0) + 1, cell: forecast.flight.lands }
+    match next.event {
+      :throw(forecast) => await play_throw(forecast)
+      :crossing(crossing) => await play_crossing(crossing)
     }
 
     await play_until(next.duration())
   }
 
   @scene = none
+  if next.after.outcome() == :safe { sound.cheer() }
+}
+
+fn play_throw(forecast: Forecast) {
+  await play_until(motion.until_splash)
+  @splash = Splash { number: (@splash?.number else 0) + 1, cell: forecast.flight.lands }
+  if forecast.is_on_rock { sound.clack() } else { sound.splash(forecast.throw.rock) }
+}
+
+fn play_crossing(crossing: Crossing) {
+  for beat in 1..=crossing.beats() {
+    await play_until(motion.footfall(beat))
+    for at, route in crossing.routes {
+      if beat < route.size and route[beat] != route[beat - 1] {
+        sound.footstep(crossing.walkers[at])
+      }
+    }
+  }
 }
 
 fn play_until(end: F64) {

@@ -15,10 +15,16 @@ import ./places
 const wind_up = 0.25
 pub const until_splash = 0.85
 const skid_time = 0.55
-pub const beat_time = 0.55
+const beat_time = 0.55
 
 // How many beats it takes to walk along a bank, to the start of a route or from its end.
-pub const stroll = 1.5
+const stroll = 1.5
+
+// How much of a beat a step takes. The rest is spent standing, so it's plain who has which stone.
+const step_part = 0.78
+
+// When the feet come down for a beat of a crossing.
+pub fn footfall(beat: Int) -> F64 { (stroll + F64(beat - 1) + step_part) * beat_time }
 
 pub type Event = throw(Forecast) | crossing(Crossing)
 pub data Scene { before: Game, after: Game, event: Event }
@@ -89,9 +95,7 @@ fn on_route(stops: [Point], leaves: Int, start: Pose, end: Pose, beat: F64) -> P
   }
 
   step = beat.floor().to_int_clamped(leaves, arrives - 1)
-
-  // The end of each beat is spent standing, so that it's plain who has which stone.
-  stepping(stops[step], stops[step + 1], progress(beat, F64(step), 0.78))
+  stepping(stops[step], stops[step + 1], progress(beat, F64(step), step_part))
 }
 
 fn stepping(from: Point, to: Point, part: F64) -> Pose {
