@@ -1,5 +1,6 @@
 // The page: a heading, the estuary, a line of news and the controls.
 import icons { Icon }
+import site
 import widgets/shortcuts
 import ./atlas { Atlas }
 import ./ending { Ending }
@@ -12,6 +13,9 @@ import ./roster { Roster }
 import ./sound
 import ./stage { Stage }
 import ./words
+
+// The built site works from any folder.
+const config = site.Config { base: "./" }
 
 view Page() {
   var listener = shortcuts.Listener()

@@ -90,3 +90,8 @@ test "a game plays through with the sound on, and it stays off once it's been tu
   tab.reload()
   expect tab.attribute(css("[aria-label=Sound]"), "aria-pressed") == "false"
 }
+
+test "clicking about at random breaks nothing" {
+  set_time_limit(120s)
+  open("/?estuary=9").run_random_steps(40)
+}

@@ -38,6 +38,12 @@ fn release(event: PointerEvent) {
   if cell_under(event) == target and play.aim == target { play.throw() }
 }
 
+// With no aim showing, the key brings back the last one, which makes it easy to stack rocks.
+fn confirm(event: KeyEvent) {
+  if event.repeat { return }
+  if play.aim is none { play.nudge_aim(0, 0) } else { play.throw() }
+}
+
 // Moves the aim a space in a direction on the screen.
 pub fn steer(right: Int, down: Int) {
   if @camera == :wide { play.nudge_aim(right, down) } else { play.nudge_aim(-down, right) }
@@ -56,8 +62,8 @@ pub view Stage() {
     on.pointerup={release(event)}
     on.pointercancel={@armed = none}
     on.pointerleave={if not event.touch { play.aim_at(none) }}
-    on.keydown.enter.prevent={play.throw()}
-    on.keydown.space.prevent={play.throw()}
+    on.keydown.enter.prevent={confirm(event)}
+    on.keydown.space.prevent={confirm(event)}
   >
     <g aria-hidden="true"><Picture camera={@camera}/></g>
   </svg>

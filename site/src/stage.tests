@@ -1,5 +1,5 @@
 import test_tabs { css, open_blank_tab, wait }
-import ./helpers { height_at, hover, open, tide }
+import ./helpers { height_at, hover, open, throw_at, tide }
 
 with test_tabs
 
@@ -57,4 +57,22 @@ test "on a phone the first tap aims and the second throws, unless it's interrupt
   tab.finger_up()
   wait(2s)
   expect height_at(tab, 4, 3) == "+6"
+}
+
+test "Enter brings back the last aim before it throws again, and holding it does neither" {
+  tab = open()
+  throw_at(tab, 4, 3)
+  tab.key_down("enter")
+  tab.key_repeat("enter")
+  tab.key_up("enter")
+  wait(2s)
+  expect tab.texts(css(".ghost-rock text")) == ["+14"] and tide(tab) == "Tide 1"
+}
+
+test "on a tall screen, the up arrow aims toward the shore" {
+  tab = open()
+  tab.resize(390, 780)
+  for key in ["up", "up", "left", "enter"] { tab.press(key) }
+  wait(2s)
+  expect height_at(tab, 4, 2) == "+5"
 }

@@ -2,6 +2,7 @@
 import ./crossing { Crossing }
 import ./estuary { Estuary, Stone }
 import ./family { Walker }
+import ./grid { distance }
 import ./rocks { Rock }
 import ./throwing { Bank, Flight, Throw }
 
@@ -60,12 +61,20 @@ pub fn Game.throw(edit self, throw: Throw) -> Flight {
       and @ashore == old @ashore
   }
 
+  claim if (old self).obstacle(throw.from, throw.rock) is none and is_at_water_in_reach(throw) {
+    succeeds
+  }
+
   if @obstacle(throw.from, throw.rock) is some(refusal) { fail refusal }
   flight = throwing.fly(@estuary, throw) else fail Refusal.not_in_water
   edit pile = if throw.from == :sandbank { @sandbank_pile } else { @shore_pile }
   _ = pile.remove(pile.find(throw.rock) else never)
   @estuary.receive(Stone { cell: flight.rests, rock: throw.rock })
   flight
+}
+
+spec fn is_at_water_in_reach(throw: Throw) -> Bool {
+  not throw.aim.is_bank() and distance(throw.from.mark(), throw.aim) <= throw.rock.reach
 }
 
 // What would happen if the crossing were called now.
