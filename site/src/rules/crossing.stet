@@ -43,20 +43,8 @@ pub fn plan(estuary: Estuary, waiting: [Walker]) -> Crossing {
   }
 
   var walkers = List<Walker>(), routes = List<Route>()
-  for at, walker in Walker.all {
+  for walker in Walker.all {
     invariant walkers.size == routes.size
-    invariant every chosen in walkers { waiting.has(chosen) and Int(chosen) < at }
-    invariant every i, chosen in walkers {
-      every j in 0..i { walkers[j].stride < chosen.stride }
-    }
-
-    invariant every i in 0..routes.size {
-      is_quickest(routes[i], estuary, walkers[i].stride, routes[..i])
-    }
-
-    invariant every other in waiting {
-      Int(other) >= at or walkers.has(other) or has_no_route(estuary, other.stride, [])
-    }
 
     if not waiting.has(walker) { continue }
     if quickest(estuary, walker.stride, routes) is some(route) {

@@ -45,13 +45,13 @@ pub fn quickest(estuary: Estuary, stride: Int, taken: [Route]) -> Route? {
   var walks = footholds.filter(cell => cell.is_sandbank()).map(set_out)
   var beat = 0
   loop {
-    invariant beat >= 0
     invariant every walk in walks {
       is_walk(walk.cells, estuary, stride, taken)
         and walk.cells.size == beat + 1
         and walk.cells[beat] == walk.end
     }
 
+    // Wherever any route could be on this beat, one of the walks has got there too.
     invariant every other: Attempt {
       if is_route(other.cells, estuary, stride, taken) {
         beat < other.cells.size and reaches(walks, other.cells[beat])
@@ -66,13 +66,8 @@ pub fn quickest(estuary: Estuary, stride: Int, taken: [Route]) -> Route? {
 
     // Once the others are ashore, a beat that gets nowhere new means that no later one will.
     if taken.all(route => route.size <= beat + 1) and longer.all(walk => reaches(walks, walk.end)) {
-      prove every cell: Cell { not is_held(cell, beat + 1, taken) }
       prove every cell: Cell {
         if estuary.is_dry(cell) { free.has(cell) }
-      }
-
-      prove every cell: Cell {
-        if reaches(longer, cell) { reaches(walks, cell) }
       }
 
       prove every other: Attempt {
