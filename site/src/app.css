@@ -49,6 +49,11 @@ nav button, .orders button:not(.call) { border: 1px solid var(--line); backgroun
   .touch-only { display: inline; }
 }
 
+/* Where the news may wrap, its height is fixed, so that the picture doesn't move under the aim. */
+@media (max-width: 1000px) {
+  .news { align-content: center; height: 54px; padding: 0 10px; }
+}
+
 @media (max-width: 700px), (max-height: 520px) {
   .heading { display: grid; grid-template-columns: 1fr auto; gap: 2px 10px; padding: 6px 12px; }
   .heading hgroup p { font-size: 12px; }
@@ -57,8 +62,7 @@ nav button, .orders button:not(.call) { border: 1px solid var(--line); backgroun
   .tip { font-size: 12.5px; line-height: 1.25; }
   .gauge { font-size: 12px; }
 
-  /* Its height is fixed, so that the picture doesn't move under a finger. */
-  .news { align-content: center; height: 54px; padding: 0 10px; font-size: 13px; line-height: 1.25; }
+  .news { font-size: 13px; line-height: 1.25; }
   .dock { gap: 8px; padding: 8px 8px 10px; }
   .orders { display: flex; flex-basis: 100%; }
   .orders button { height: 42px; }
@@ -71,7 +75,7 @@ nav button, .orders button:not(.call) { border: 1px solid var(--line); backgroun
 @media (orientation: landscape) and (max-height: 520px) {
   .game { grid-template: auto minmax(180px, 1fr) auto / minmax(0, 1fr) 236px; }
   .dock { grid-area: 1 / 2 / 4; align-content: center; gap: 6px; }
-  .news { height: 38px; }
+  .news { align-content: center; height: 38px; padding: 0 10px; }
   .orders { display: grid; }
   .orders button { height: 36px; }
 }
