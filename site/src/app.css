@@ -43,7 +43,7 @@
 .orders { display: grid; grid-template-columns: repeat(3, auto); gap: 6px; }
 nav button, .orders button:not(.call) { border: 1px solid var(--line); background: #fffdf7; }
 .orders button[aria-pressed="true"] { border-color: var(--ink); background: #ffe9a8; }
-.call { grid-column: 1 / -1; height: 48px; font-size: 16px; font-weight: 700; }
+.call { grid-column: 1 / -1; height: 56px; font-size: 16px; font-weight: 700; }
 
 @media (hover: none) {
   .touch-only { display: inline; }

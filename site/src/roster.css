@@ -6,10 +6,10 @@
   gap: 0 7px;
   align-content: center;
   justify-content: start;
-  height: 42px;
+  height: 45px;
   padding: 0 10px 0 3px;
   border: 2px solid transparent;
-  border-radius: 21px;
+  border-radius: 23px;
   line-height: 1.2;
   white-space: nowrap;
 }
