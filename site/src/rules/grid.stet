@@ -13,6 +13,7 @@ pub fn cell_at(column: Column, row: Row) -> Cell { Cell { column, row } }
 
 pub fn all_cells() -> List<Cell> {
   claim every cell: Cell { result.has(cell) }
+  claim every at, cell in result { cell.index() == at }
 
   cells = List.filled_by(cell_count, index => cell_at(index % columns, index / columns))
   prove every cell: Cell { cells[cell.index()] == cell }
@@ -47,23 +48,33 @@ pub proof fn distance_is_fair(a: Cell, b: Cell, c: Cell) {
 // The cell that's `spaces` away on the straight line from `from` through `toward`. It's none if the
 // line has left the estuary by then.
 pub fn along(from: Cell, toward: Cell, spaces: Column) -> Cell? {
-  claim if result is some(cell) { distance(from, cell) == spaces }
+  claim (result is none) == every cell: Cell { not is_on_line(cell, from, toward, spaces) }
+  claim if result is some(cell) { is_on_line(cell, from, toward, spaces) }
 
-  // Everything is multiplied by the line's length, so that it stays in whole numbers.
-  length = distance(from, toward)
-  x = from.column * length + (toward.column - from.column) * spaces
-  y = from.half_rows() * length + (toward.half_rows() - from.half_rows()) * spaces
-  ring = all_cells().filter(cell => distance(from, cell) == spaces)
-  nearest = try ring.min_by(cell => miss(cell, x, y, length))
+  // A line that runs between two cells takes the first in reading order.
+  claim every other: Cell {
+    if is_on_line(other, from, toward, spaces) {
+      result is some(cell) and cell.index() <= other.index()
+    }
+  }
 
-  // No point of a hexagon misses its middle by more than 4/3.
-  if length > 0 and 3 * miss(nearest, x, y, length) <= 4 * length * length { nearest } else { none }
+  all_cells().first_where(cell => is_on_line(cell, from, toward, spaces))
 }
 
-// The square of a point's distance from a cell's middle, in half rows. A column is √3 of those
-// wide.
-fn miss(cell: Cell, x: Int, y: Int, scale: Int) -> Int {
-  across = cell.column * scale - x
-  down = cell.half_rows() * scale - y
-  3 * across * across + down * down
+// Whether the line's point that's `spaces` from its start lies in the cell's hexagon, or on its
+// rim.
+pub fn is_on_line(cell: Cell, from: Cell, toward: Cell, spaces: Column) -> Bool {
+  // Everything is multiplied by the line's length, so that it stays in whole numbers.
+  length = distance(from, toward)
+  across = ((cell.column - from.column) * length - (toward.column - from.column) * spaces).abs()
+  down = (
+    (cell.half_rows() - from.half_rows()) * length
+      - (toward.half_rows() - from.half_rows()) * spaces
+  ).abs()
+
+  // A hexagon's top and bottom are half a row from its middle, and its corners 2/3 of a column.
+  length > 0
+    and distance(from, cell) == spaces
+    and down <= length
+    and 3 * across + down <= 2 * length
 }

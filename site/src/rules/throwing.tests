@@ -34,6 +34,14 @@ test "a slab stops at the side of the estuary" {
   expect flight?.rests == cell_at(2, 0)
 }
 
+test "a slab stops before its line is nearer the row outside" {
+  estuary = with_middle_row(open_water)
+  expect fly(estuary, Throw { from: :sandbank, rock: :slab, aim: cell_at(7, 5) })?.rests
+    == cell_at(9, 6)
+  expect fly(estuary, Throw { from: :shore, rock: :slab, aim: cell_at(5, 5) })?.rests
+    == cell_at(3, 6)
+}
+
 test "every throw at the water comes to rest" (from: Bank, rock: Rock) {
   estuary = with_middle_row(open_water)
   for aim in grid.all_cells() {
