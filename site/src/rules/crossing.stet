@@ -8,46 +8,66 @@ import ./routes { Attempt, Route, is_route, quickest }
 pub type Crossing { pub readonly walkers: List<Walker>, pub readonly routes: List<Route> }
   claim @walkers.size == @routes.size
 
-pub fn plan(estuary: Estuary, waiting: [Walker]) -> Crossing {
-  // Everyone goes from the sandbank to the shore, within their stride, and never steps underwater.
-  claim every i, route in result.routes {
+// Everyone goes from the sandbank to the shore, within their stride, and never steps underwater.
+pub spec fn Crossing.is_safe_in(self, estuary: Estuary) -> Bool {
+  every i, route in @routes {
     route.size > 0
       and route[0].is_sandbank()
       and route[route.size - 1].is_shore()
       and every beat in 1..route.size {
-        distance(route[beat - 1], route[beat]) <= result.walkers[i].stride
+        distance(route[beat - 1], route[beat]) <= @walkers[i].stride
           and (route[beat].is_bank() or estuary.top(route[beat]) > estuary.tide)
       }
   }
+}
 
-  // A stone holds one walker at a time.
-  claim every i, route in result.routes {
+// A stone holds one walker at a time.
+pub spec fn Crossing.shares_no_stone(self) -> Bool {
+  every i, route in @routes {
     every j in 0..i {
-      every beat, cell in route { cell.is_bank() or result.routes[j].get(beat) != cell }
+      every beat, cell in route { cell.is_bank() or @routes[j].get(beat) != cell }
     }
   }
+}
 
-  // Shorter legs choose first, and each walker takes the quickest route that those have left.
-  claim every i, walker in result.walkers {
-    every j in 0..i { result.walkers[j].stride < walker.stride }
+// Shorter legs choose first, and each walker takes the quickest route that those have left.
+pub spec fn Crossing.is_fair_in(self, estuary: Estuary) -> Bool {
+  every i, walker in @walkers {
+    is_quickest(@routes[i], estuary, walker.stride, @routes[..i])
+      and every j in 0..i { @walkers[j].stride < walker.stride }
   }
+}
 
-  claim every i in 0..result.routes.size {
-    is_quickest(result.routes[i], estuary, result.walkers[i].stride, result.routes[..i])
-  }
+pub spec fn can_cross(walker: Walker, estuary: Estuary) -> Bool {
+  not has_no_route(estuary, walker.stride, [])
+}
+
+pub fn plan(estuary: Estuary, waiting: [Walker]) -> Crossing {
+  claim result.is_safe_in(estuary)
+  claim result.shares_no_stone()
+  claim result.is_fair_in(estuary)
 
   // Only those who are waiting go, and nobody who could have crossed alone is left behind.
-  claim every walker in result.walkers { waiting.has(walker) }
-  claim every walker in waiting {
-    result.walkers.has(walker) or has_no_route(estuary, walker.stride, [])
-  }
+  claim every walker in result.walkers { waiting.has(walker) and can_cross(walker, estuary) }
+  claim every walker in waiting { result.walkers.has(walker) or not can_cross(walker, estuary) }
 
   var walkers = List<Walker>(), routes = List<Route>()
-  for walker in Walker.all {
+  for at, walker in Walker.all {
     invariant walkers.size == routes.size
+    invariant every i, gone in walkers { is_quickest(routes[i], estuary, gone.stride, routes[..i]) }
+
+    invariant every i, gone in walkers {
+      Int(gone) < at and every j in 0..i { walkers[j].stride < gone.stride }
+    }
+
+    invariant every gone in walkers { waiting.has(gone) and can_cross(gone, estuary) }
+    invariant every earlier in Walker.all[..at] {
+      if waiting.has(earlier) { walkers.has(earlier) or not can_cross(earlier, estuary) }
+    }
 
     if not waiting.has(walker) { continue }
     if quickest(estuary, walker.stride, routes) is some(route) {
+      prove is_route(Attempt { cells: route }.cells, estuary, walker.stride, [])
       walkers.push(walker)
       routes.push(route)
     } else {
@@ -100,7 +120,14 @@ proof fn waiting_clears_the_way(
   }
 }
 
-pub fn Crossing.route_of(self, walker: Walker) -> Route? { @routes[try @walkers.find(walker)] }
+pub fn Crossing.route_of(self, walker: Walker) -> Route? {
+  claim (result is none) == not @walkers.has(walker)
+  claim if result is some(route) {
+    any i, other in @walkers { other == walker and @routes[i] == route }
+  }
+
+  @routes[try @walkers.find(walker)]
+}
 
 // How many beats it takes until the last walker is ashore.
 pub fn Crossing.beats(self) -> Int { @routes.map(route => route.size - 1).max() else 0 }

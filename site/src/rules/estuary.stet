@@ -1,5 +1,5 @@
 // The ground, the stones on it and the water over it. Every height is in marks above low water.
-import ./grid { Cell, all_cells, cell_count }
+import ./grid { Cell, all_cells, cell_count, columns }
 import ./rocks { Rock }
 
 pub type Height = Int where -9 <= it <= 9
@@ -18,18 +18,33 @@ pub fn Estuary.stack(self, cell: Cell) -> List<Rock> {
   @stones.filter(stone => stone.cell == cell).map(stone => stone.rock)
 }
 
-pub fn Estuary.has_stone(self, cell: Cell) -> Bool { @stones.any(stone => stone.cell == cell) }
+pub fn Estuary.has_stone(self, cell: Cell) -> Bool {
+  claim result == any stone in @stones { stone.cell == cell }
+
+  @stones.any(stone => stone.cell == cell)
+}
 
 // The height of whatever someone in this cell would stand on.
 pub fn Estuary.top(self, cell: Cell) -> Int {
+  claim result == @bed[cell.index()] + @stack(cell).sum(rock => rock.height)
+
   @bed[cell.index()] + @stones.sum(stone => if stone.cell == cell { stone.rock.height } else { 0 })
 }
 
 // How many marks a cell's top is above the water. Below the water, it's negative.
-pub fn Estuary.clearance(self, cell: Cell) -> Int { @top(cell) - @tide }
+pub fn Estuary.clearance(self, cell: Cell) -> Int {
+  // Between the banks, only a plus is dry.
+  claim cell.is_bank() or (result > 0) == @is_dry(cell)
+
+  @top(cell) - @tide
+}
 
 // A top that's level with the tide is awash, and counts as underwater.
-pub fn Estuary.is_dry(self, cell: Cell) -> Bool { cell.is_bank() or @top(cell) > @tide }
+pub fn Estuary.is_dry(self, cell: Cell) -> Bool {
+  claim result == (cell.column == 0 or cell.column == columns - 1 or @top(cell) - @tide >= 1)
+
+  cell.is_bank() or @top(cell) > @tide
+}
 
 pub fn Estuary.footholds(self) -> List<Cell> {
   claim every cell: Cell { result.has(cell) == @is_dry(cell) }

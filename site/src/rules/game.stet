@@ -1,5 +1,5 @@
 // One attempt at an estuary, from low water until everyone is ashore or nothing more can be done.
-import ./crossing { Crossing }
+import ./crossing { Crossing, can_cross }
 import ./estuary { Estuary, Stone }
 import ./family { Walker }
 import ./grid { distance }
@@ -37,6 +37,10 @@ pub fn Game.bank_of(self, walker: Walker) -> Bank {
 }
 
 pub fn Game.walkers_on(self, bank: Bank) -> List<Walker> {
+  claim every walker: Walker {
+    result.has(walker) == (@ashore.has(walker) == (bank == :shore))
+  }
+
   Walker.all.filter(walker => @bank_of(walker) == bank)
 }
 
@@ -77,14 +81,29 @@ spec fn is_at_water_in_reach(throw: Throw) -> Bool {
   not throw.aim.is_bank() and distance(throw.from.mark(), throw.aim) <= throw.rock.reach
 }
 
+// The crossing keeps every rule on this game's stones at this game's tide, and takes just those on
+// the sandbank who have a way across.
+pub spec fn Game.allows(self, planned: Crossing) -> Bool {
+  planned.is_safe_in(@estuary)
+    and planned.shares_no_stone()
+    and planned.is_fair_in(@estuary)
+    and every walker: Walker {
+      planned.walkers.has(walker) == (not @ashore.has(walker) and can_cross(walker, @estuary))
+    }
+}
+
 // What would happen if the crossing were called now.
-pub fn Game.next_crossing(self) -> Crossing { crossing.plan(@estuary, @walkers_on(:sandbank)) }
+pub fn Game.next_crossing(self) -> Crossing {
+  claim @allows(result)
+
+  crossing.plan(@estuary, @walkers_on(:sandbank))
+}
 
 // Everyone who has a route takes it, and the rest wait for more stones.
 pub fn Game.call_crossing(edit self) -> Crossing {
-  claim identical(@estuary, old @estuary)
-  claim @ashore == old @ashore + result.walkers
+  claim identical(self, Game { ..old self, ashore: old @ashore + result.walkers })
   claim result == (old self).next_crossing()
+  claim (old self).allows(result)
 
   planned = @next_crossing()
   @ashore.extend(planned.walkers)
