@@ -2,7 +2,6 @@
 import ./crossing { Crossing, can_cross }
 import ./estuary { Estuary, Stone }
 import ./family { Walker }
-import ./grid { distance }
 import ./rocks { Rock }
 import ./throwing { Bank, Flight, Throw }
 
@@ -24,6 +23,9 @@ pub fn Game.new(
   take sandbank_pile: List<Rock>,
   take shore_pile: List<Rock>,
 ) -> Game {
+  claim result.estuary == estuary and result.ashore.is_empty()
+  claim result.pile(:sandbank) == sandbank_pile and result.pile(:shore) == shore_pile
+
   high_water = estuary.tide + sandbank_pile.size + shore_pile.size
   Game { estuary, high_water, sandbank_pile, shore_pile, ashore: [] }
 }
@@ -33,23 +35,39 @@ pub fn Game.pile(self, bank: Bank) -> [Rock] {
 }
 
 pub fn Game.bank_of(self, walker: Walker) -> Bank {
+  claim (result == :shore) == @ashore.has(walker)
+
   if @ashore.has(walker) { :shore } else { :sandbank }
 }
 
 pub fn Game.walkers_on(self, bank: Bank) -> List<Walker> {
-  claim every walker: Walker {
-    result.has(walker) == (@ashore.has(walker) == (bank == :shore))
-  }
+  claim every walker: Walker { result.has(walker) == (@bank_of(walker) == bank) }
 
   Walker.all.filter(walker => @bank_of(walker) == bank)
 }
 
 // The biggest walker on a bank does its throwing.
-pub fn Game.thrower(self, bank: Bank) -> Walker? { @walkers_on(bank).last() }
+pub fn Game.thrower(self, bank: Bank) -> Walker? {
+  claim if result is some(thrower) { @bank_of(thrower) == bank }
+  claim every walker: Walker {
+    if @bank_of(walker) == bank { result is some(thrower) and thrower.stride >= walker.stride }
+  }
+
+  @walkers_on(bank).last()
+}
+
+// The rock is on that bank with someone who can lift it, and someone has yet to cross.
+pub spec fn Game.may_throw(self, bank: Bank, rock: Rock) -> Bool {
+  @pile(bank).has(rock)
+    and (any walker in Walker.all {
+      @bank_of(walker) == bank and (walker != :pip or rock != :boulder)
+    })
+    and any walker in Walker.all { @bank_of(walker) == :sandbank }
+}
 
 // Why this rock can't be thrown from this bank. It's none if it can.
 pub fn Game.obstacle(self, bank: Bank, rock: Rock) -> Refusal? {
-  claim if result is none { @pile(bank).has(rock) }
+  claim (result is none) == @may_throw(bank, rock)
 
   if not @pile(bank).has(rock) { return :none_left }
   if @walkers_on(:sandbank).is_empty() { return :all_ashore }
@@ -57,17 +75,28 @@ pub fn Game.obstacle(self, bank: Bank, rock: Rock) -> Refusal? {
   if rock.is_heavy and not thrower.is_grown { :too_heavy } else { none }
 }
 
-pub fn Game.throw(edit self, throw: Throw) -> Flight {
-  claim if fails { identical(self, old self) }
-  claim if succeeds {
-    @estuary.tide == old @estuary.tide + 1
-      and @estuary.stones == old @estuary.stones + [Stone { cell: result.rests, rock: throw.rock }]
-      and @ashore == old @ashore
-  }
+// `after` is this game with one rock moved from its pile to where its flight ends, and the tide one
+// mark higher.
+pub spec fn Game.leads_to(self, after: Game, throw: Throw, flight: Flight) -> Bool {
+  @may_throw(throw.from, throw.rock)
+    and throwing.fly(@estuary, throw) == flight
+    and after.estuary.tide == @estuary.tide + 1
+    and after.estuary.stones == @estuary.stones + [Stone { cell: flight.rests, rock: throw.rock }]
+    and after.estuary.bed == @estuary.bed
+    and after.ashore == @ashore
+    and every bank: Bank {
+      if bank == throw.from {
+        is_permutation(after.pile(bank) + [throw.rock], @pile(bank))
+      } else {
+        after.pile(bank) == @pile(bank)
+      }
+    }
+}
 
-  claim if (old self).obstacle(throw.from, throw.rock) is none and is_at_water_in_reach(throw) {
-    succeeds
-  }
+pub fn Game.throw(edit self, throw: Throw) -> Flight {
+  claim succeeds == ((old self).may_throw(throw.from, throw.rock) and not throw.aim.is_bank())
+  claim if fails { identical(self, old self) }
+  claim if succeeds { (old self).leads_to(self, throw, result) }
 
   if @obstacle(throw.from, throw.rock) is some(refusal) { fail refusal }
   flight = throwing.fly(@estuary, throw) else fail Refusal.not_in_water
@@ -77,10 +106,6 @@ pub fn Game.throw(edit self, throw: Throw) -> Flight {
   flight
 }
 
-spec fn is_at_water_in_reach(throw: Throw) -> Bool {
-  not throw.aim.is_bank() and distance(throw.from.mark(), throw.aim) <= throw.rock.reach
-}
-
 // The crossing keeps every rule on this game's stones at this game's tide, and takes just those on
 // the sandbank who have a way across.
 pub spec fn Game.allows(self, planned: Crossing) -> Bool {
@@ -88,7 +113,7 @@ pub spec fn Game.allows(self, planned: Crossing) -> Bool {
     and planned.shares_no_stone()
     and planned.is_fair_in(@estuary)
     and every walker: Walker {
-      planned.walkers.has(walker) == (not @ashore.has(walker) and can_cross(walker, @estuary))
+      planned.walkers.has(walker) == (@bank_of(walker) == :sandbank and can_cross(walker, @estuary))
     }
 }
 
@@ -112,6 +137,15 @@ pub fn Game.call_crossing(edit self) -> Crossing {
 
 pub fn Game.outcome(self) -> Outcome {
   claim (result == :safe) == every walker: Walker { @ashore.has(walker) }
+
+  // A game goes on for just as long as there's a rock to throw, or someone who could cross.
+  claim (result == :undecided)
+    == ((any bank in Bank.all {
+      any rock in Rock.all { @may_throw(bank, rock) }
+    })
+      or any walker in Walker.all {
+        @bank_of(walker) == :sandbank and can_cross(walker, @estuary)
+      })
 
   if @walkers_on(:sandbank).is_empty() { return :safe }
   can_throw = Bank.all.any(bank => Rock.all.any(rock => @obstacle(bank, rock) is none))
