@@ -39,6 +39,8 @@ pub spec fn Crossing.is_fair_in(self, estuary: Estuary) -> Bool {
 }
 
 pub spec fn can_cross(walker: Walker, estuary: Estuary) -> Bool {
+  opaque
+
   not has_no_route(estuary, walker.stride, [])
 }
 

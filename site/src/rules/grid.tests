@@ -1,3 +1,5 @@
+import ./helpers { nearest_to_line }
+
 test "a space has six neighbors, which depend on whether its column is odd" {
   around_even = all_cells().filter(cell => distance(cell_at(4, 3), cell) == 1)
   expect around_even.map(cell => (cell.column, cell.row))
@@ -35,27 +37,6 @@ test "a line has left the estuary once it's nearer a space outside, but not whil
   expect along(cell_at(0, 3), cell_at(7, 5), 9) == cell_at(9, 6)
   expect along(cell_at(0, 3), cell_at(7, 5), 10) is none
   expect along(cell_at(0, 0), cell_at(2, 0), 1) == cell_at(1, 0)
-}
-
-// Measures to every middle in a honeycomb that goes on past the edges, where a column is √3 half
-// rows wide.
-fn nearest_to_line(from: Cell, toward: Cell, spaces: Int) -> Cell? {
-  part = F64(spaces) / F64(distance(from, toward))
-  x = F64(from.column) + F64(toward.column - from.column) * part
-  y = F64(from.half_rows()) + F64(toward.half_rows() - from.half_rows()) * part
-  var nearest: Cell? = none, least = 1e9
-  for row in -2..rows + 2 {
-    for column in -2..columns + 2 {
-      gap = ((F64(column) - x) * F64(3).sqrt()).hypot(F64(2 * row + column.floor_mod(2)) - y)
-      is_inside = 0 <= row < rows and 0 <= column < columns
-      if gap < least - 1e-6 or (gap < least + 1e-6 and nearest is none) {
-        least = gap
-        nearest = if is_inside { cell_at(column, row) } else { none }
-      }
-    }
-  }
-
-  nearest
 }
 
 test "every line from a bank goes by the nearest spaces" {
