@@ -8,7 +8,6 @@ import ./help { Help }
 import ./keys
 import ./piles { Piles }
 import ./play
-import ./playback
 import ./roster { Roster }
 import ./sound
 import ./stage { Stage }
@@ -80,7 +79,7 @@ view TideGauge(tide: Int, high_water: Int, par: Int) {
 
 view News() {
   <p class="news" role="status">
-    if playback.scene is some(scene) {
+    if play.scene is some(scene) {
       match scene.event {
         :throw(_) => <span>"Heave!"</span>
         :crossing(crossing) => <span>{words.during_crossing(crossing.walkers)}</span>

@@ -1,9 +1,10 @@
 // The list of estuaries to choose from.
 import icons { Icon }
 import widgets/dialog { Dialog }
-import ./journey { Place }
+import ./journey
 import ./play
 import ./rules/levels
+import ./rules/place { Place }
 import ./rules/records
 import ./scene/camera { Camera }
 import ./scene/terrain { Terrain }

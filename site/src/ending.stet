@@ -21,7 +21,11 @@ view Safe(throws: Int, par: Int) {
     <p>{words.score(throws, par, journey.best(play.place) else throws)}</p>
     <footer>
       <button on.click={play.start_over()}>"Play again"</button>
-      <button class="primary" autofocus on.click={router.push(play.place.next().link())}>
+      <button
+        class="primary"
+        autofocus
+        on.click={router.push(journey.place_after(play.place).link())}
+      >
         "Next estuary"
       </button>
     </footer>

@@ -2,13 +2,9 @@
 import locale
 import router
 import storage
-import ./rules/level { Level }
 import ./rules/levels
+import ./rules/place { Place }
 import ./rules/records { Records }
-import ./rules/wild
-
-// The charted estuaries are numbered from 1, and a wild one is made up from its number.
-pub type Place = charted(Int) | wild(u32)
 
 // Everyone gets the same wild estuary on the same date.
 pub fn todays_place() -> Place {
@@ -18,31 +14,10 @@ pub fn todays_place() -> Place {
 
 pub fn random_place() -> Place { :wild(u32(Random.below(1_000_000))) }
 
-pub fn Place.level(self) -> Level {
-  match self {
-    :charted(number) => levels.all[number - 1]
-    :wild(seed) => wild.level(seed)
-  }
-}
-
-pub fn Place.link(self) -> Href {
-  match self {
-    :charted(number) => "?estuary={number}"
-    :wild(seed) => "?wild={seed}"
-  }
-}
-
-pub fn Place.next(self) -> Place {
-  match self {
+pub fn place_after(place: Place) -> Place {
+  match place {
     :charted(number) if number < levels.all.size => :charted(number + 1)
     else => random_place()
-  }
-}
-
-fn Place.key(self) -> Text {
-  match self {
-    :charted(number) => "estuary={number}"
-    :wild(seed) => "wild={seed}"
   }
 }
 

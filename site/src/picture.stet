@@ -65,7 +65,7 @@ view Action(camera: Camera) {
   if playback.splash is some(splash) {
     <Ripples key={splash.number} at={camera.middle(splash.cell)}/>
   }
-  if playback.scene is some(scene) {
+  if play.scene is some(scene) {
     <Family actors={actors.in_scene(scene, playback.seconds, camera)}/>
     if scene.missile(playback.seconds, camera) is some(missile) { <Thrown missile={missile}/> }
   } else {

@@ -1,6 +1,5 @@
 // The game that's being played, and everything that the player can do to it.
 import router
-import extra/undo
 import ./journey
 import ./playback
 import ./rules/family { Walker }
@@ -8,23 +7,27 @@ import ./rules/forecast
 import ./rules/game { Game }
 import ./rules/grid { Cell, cell_at, columns, rows }
 import ./rules/rocks { Rock }
+import ./rules/session { Session }
 import ./rules/throwing { Bank, Throw }
-import ./scene/motion { Event, Scene }
+import ./scene/motion { Scene }
 import ./words
 
 pub data Hand { bank: Bank, rock: Rock }
 
-pub var place = journey.place_in_address()
-pub live level = @place.level()
-var latest = @level.start()
-
-// The page goes on showing the game from before a move, until the move has played out.
-pub live game = playback.scene?.before else @latest
-pub live is_busy = playback.scene is not none
+var current = Session(journey.place_in_address())
+pub live place = @current.place
+pub live level = @current.level
+pub live game = @current.shown()
+pub live is_busy = @current.is_busy
 pub live outcome = @game.outcome()
+pub live can_undo = not @current.turns.is_empty()
 
-var history = undo.History<Game>.new()
-pub live can_undo = @history.can_undo()
+// The move that's being played out.
+pub live scene: Scene? = if @is_busy and @current.turns.last() is some(turn) {
+  Scene { before: turn.before, after: @current.latest, event: turn.event }
+} else {
+  none
+}
 
 // What a call would bring about now.
 pub live prospect = @game.next_crossing()
@@ -108,41 +111,34 @@ pub fn nudge_aim(across: Int, down: Int) {
 }
 
 pub fn throw() {
-  expected = copy @outlook else return
-  var after = copy @latest
-  _ = after.throw(expected.throw) catch _ { panic("a throw that was forecast has been refused") }
-  move_to(after, :throw(expected), words.after_throw(expected))
+  wanted = copy @outlook else return
+  told = @current.throw(wanted.throw) else panic("a throw that was forecast has been refused")
+  begin_move(words.after_throw(told))
 }
 
 pub fn call_crossing() {
-  if not @can_call { return }
-  var after = copy @latest
-  crossing = after.call_crossing()
+  crossing = @current.call_crossing() else return
+  after = copy @current.latest
   if after.outcome() == :safe { journey.record(@place, after.estuary.tide) }
-  move_to(
-    after,
-    :crossing(crossing),
-    words.after_crossing(crossing.walkers, after.walkers_on(:sandbank)),
-  )
+  begin_move(words.after_crossing(crossing.walkers, after.walkers_on(:sandbank)))
 }
 
-fn move_to(after: Game, event: Event, report: Str) {
-  playback.show(Scene { before: @latest, after, event })
-  @history.record(@latest)
-  @latest = after
+fn begin_move(report: Str) {
+  playback.show(@scene else panic("no move has been made"))
   @news = report
   @is_aiming = false
 }
 
+pub fn finish_move() { @current.finish_move() }
+
 pub fn take_back() {
   playback.stop()
-  if @history.undo(edit @latest) { @news = "That's been taken back." }
+  if @current.take_back() { @news = "That's been taken back." }
 }
 
 pub fn start_over() {
   playback.stop()
-  @latest = @level.start()
-  @history.clear()
+  @current.restart()
   @picked = none
   @chosen = none
   @is_aiming = false
@@ -154,7 +150,7 @@ task follow_address {
 
   wanted = journey.place_in_address()
   if wanted != @place {
-    @place = wanted
+    @current = Session(wanted)
     @shows_hint = false
     start_over()
   }

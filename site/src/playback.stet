@@ -1,11 +1,11 @@
 // A move takes effect at once, and is then played out here. Stopping the playback loses nothing.
+import ./play
 import ./rules/crossing { Crossing }
 import ./rules/forecast { Forecast }
 import ./rules/grid { Cell }
 import ./scene/motion { Scene }
 import ./sound
 
-pub var scene: Scene? = none
 pub var seconds = 0.0
 
 // The latest splash. Its number restarts the ripples, even in the same place.
@@ -16,7 +16,6 @@ pub action show(next: Scene) {
   restart if running
 
   sound.wake()
-  @scene = next
   @seconds = 0.0
   if Window.matches_media("(prefers-reduced-motion: reduce)") {
     // The pause keeps a double click from throwing two rocks.
@@ -30,7 +29,7 @@ pub action show(next: Scene) {
     await play_until(next.duration())
   }
 
-  @scene = none
+  play.finish_move()
   if next.after.outcome() == :safe { sound.cheer() }
 }
 
@@ -65,6 +64,5 @@ fn play_until(end: F64) {
 
 pub fn stop() {
   show.stop()
-  @scene = none
   @splash = none
 }

@@ -124,11 +124,17 @@ pub fn Game.next_crossing(self) -> Crossing {
   crossing.plan(@estuary, @walkers_on(:sandbank))
 }
 
+// `after` is this game once a crossing that it allows has been made.
+pub spec fn Game.crosses_to(self, after: Game, made: Crossing) -> Bool {
+  @allows(made)
+    and after.ashore == @ashore + made.walkers
+    and identical(after, Game { ..self, ashore: after.ashore })
+}
+
 // Everyone who has a route takes it, and the rest wait for more stones.
 pub fn Game.call_crossing(edit self) -> Crossing {
-  claim identical(self, Game { ..old self, ashore: old @ashore + result.walkers })
   claim result == (old self).next_crossing()
-  claim (old self).allows(result)
+  claim (old self).crosses_to(self, result)
 
   planned = @next_crossing()
   @ashore.extend(planned.walkers)

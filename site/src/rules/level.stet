@@ -15,7 +15,8 @@ pub fn far(rock: Rock, column: Column, row: Row) -> Move {
   :throw(Throw { from: :shore, rock, aim: cell_at(column, row) })
 }
 
-// The solution leaves out the last call, which every game ends with.
+// It starts at low water, so the tide is also the number of throws. The solution leaves out the
+// last call, which every game ends with.
 pub data Level {
   title: Text,
   tip: Text,
@@ -23,7 +24,7 @@ pub data Level {
   sandbank_pile: List<Rock>,
   shore_pile: List<Rock> = [],
   solution: List<Move>,
-}
+} where estuary.tide == 0
 
 pub fn Level.start(self) -> Game { Game(@estuary, @sandbank_pile, @shore_pile) }
 

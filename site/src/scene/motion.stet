@@ -1,11 +1,10 @@
 // How a move plays out in the picture. Everything here is a function of the time since it began.
 import math { pi }
-import ../rules/crossing { Crossing }
 import ../rules/family { Walker }
-import ../rules/forecast { Forecast }
 import ../rules/game { Game }
 import ../rules/grid { Cell }
 import ../rules/rocks { Rock }
+import ../rules/session { Event }
 import ./aiming { Arc }
 import ./camera { Camera, Point }
 import ./people { Pose }
@@ -26,7 +25,6 @@ const step_part = 0.78
 // When the feet come down for a beat of a crossing.
 pub fn footfall(beat: Int) -> F64 { (stroll + F64(beat - 1) + step_part) * beat_time }
 
-pub type Event = throw(Forecast) | crossing(Crossing)
 pub data Scene { before: Game, after: Game, event: Event }
 
 pub fn Scene.duration(self) -> F64 {

@@ -1,0 +1,129 @@
+// All that the page knows of its game: which estuary is open, the moves that stand, and whether the
+// last of them is still being played out. A handler can only change it by the methods here.
+import ./crossing { Crossing }
+import ./forecast { Forecast }
+import ./game { Game }
+import ./level { Level }
+import ./place { Place }
+import ./throwing { Throw }
+
+pub type Event = throw(Forecast) | crossing(Crossing)
+pub data Turn { before: Game, event: Event }
+
+pub type Session {
+  pub readonly place: Place,
+  pub readonly level: Level,
+  pub readonly turns: List<Turn>,
+  pub readonly latest: Game,
+  pub readonly is_busy: Bool,
+}
+  // The tide is at one mark for each throw that stands, and so is any that Undo could bring back.
+  claim @latest.estuary.tide == throws_in(@turns)
+  claim every at, turn in @turns { turn.before.estuary.tide == throws_in(@turns[..at]) }
+  // The game has come from this estuary's start by those moves, and each of them kept the rules.
+  claim @level == @place.level()
+  claim game_after(0, @turns, @latest) == @level.start()
+  claim every at, turn in @turns { is_lawful(turn, game_after(at + 1, @turns, @latest)) }
+  claim not (@is_busy and @turns.is_empty())
+
+pub spec fn throws_in(turns: [Turn]) -> Int { turns.count(turn => turn.event is :throw(_)) }
+
+spec fn game_after(count: Int, turns: [Turn], latest: Game) -> Game {
+  if 0 <= count < turns.size { turns[count].before } else { latest }
+}
+
+spec fn is_lawful(turn: Turn, after: Game) -> Bool {
+  match turn.event {
+    :throw(told) => told.comes_true(turn.before, after)
+    :crossing(crossing) => turn.before.crosses_to(after, crossing)
+  }
+}
+
+pub fn Session.new(place: Place) -> Session {
+  claim result.place == place and result.turns.is_empty()
+
+  level = place.level()
+  Session { place, latest: level.start(), level, turns: [], is_busy: false }
+}
+
+// The page goes on showing the game from before a move, until the move has played out.
+pub fn Session.shown(self) -> read Game {
+  spec played = @turns.size - Int(@is_busy)
+  claim result == game_after(played, @turns, @latest)
+  claim result.estuary.tide == throws_in(@turns[..played])
+
+  if @is_busy { @turns[@turns.size - 1].before } else { @latest }
+}
+
+// It's none, and nothing changes, if the throw is refused or a move is being played out.
+pub fn Session.throw(edit self, throw: Throw) -> Forecast? {
+  claim (result is not none)
+    == (not old @is_busy
+      and (old @latest).may_throw(throw.from, throw.rock)
+      and not throw.aim.is_bank())
+  claim match result {
+    some(told) => told.throw == throw and @follows(old self, :throw(told))
+    none => identical(self, old self)
+  }
+
+  if @is_busy { return none }
+  (told, after) = try forecast.with_outcome(@latest, throw)
+  @turns.push(Turn { before: replace(edit @latest, after), event: :throw(told) })
+  @is_busy = true
+  told
+}
+
+// It's none, and nothing changes, if nobody could cross or a move is being played out.
+pub fn Session.call_crossing(edit self) -> Crossing? {
+  spec planned = (old @latest).next_crossing()
+  claim result == if old @is_busy or planned.walkers.is_empty() { none } else { some(planned) }
+  claim match result {
+    some(crossing) => @follows(old self, :crossing(crossing))
+    none => identical(self, old self)
+  }
+
+  if @is_busy { return none }
+  var after = copy @latest
+  crossing = after.call_crossing()
+  if crossing.walkers.is_empty() { return none }
+  @turns.push(Turn { before: replace(edit @latest, after), event: :crossing(crossing) })
+  @is_busy = true
+  crossing
+}
+
+// This is `earlier` with one more move, which has begun to play out.
+pub spec fn Session.follows(self, earlier: Session, event: Event) -> Bool {
+  @place == earlier.place
+    and @is_busy
+    and @turns == earlier.turns + [Turn { before: earlier.latest, event }]
+}
+
+pub fn Session.finish_move(edit self) {
+  claim identical(self, Session { ..old self, is_busy: false })
+
+  @is_busy = false
+}
+
+// Takes back the last move, even in the middle of it. It's false if there was none.
+pub fn Session.take_back(edit self) -> Bool {
+  claim result == not (old @turns).is_empty()
+  claim @place == old @place and not @is_busy
+  claim if result {
+    @turns == (old @turns)[..old @turns.size - 1] and @latest == (old @turns)[@turns.size].before
+  } else {
+    identical(self, old self)
+  }
+
+  turn = @turns.pop() else return false
+  @latest = turn.before
+  @is_busy = false
+  true
+}
+
+pub fn Session.restart(edit self) {
+  claim @place == old @place and @turns.is_empty()
+
+  @turns.clear()
+  @latest = @level.start()
+  @is_busy = false
+}
