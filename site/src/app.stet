@@ -5,6 +5,7 @@ import widgets/shortcuts
 import ./atlas { Atlas }
 import ./ending { Ending }
 import ./help { Help }
+import ./journey
 import ./keys
 import ./piles { Piles }
 import ./play
@@ -15,6 +16,9 @@ import ./words
 
 // The built site works from any folder.
 const config = site.Config { base: "./" }
+
+// Nothing is saved but the result of a game, and the switch for the sound.
+claim never uses Storage.set except [journey.record, sound.toggle]
 
 view Page() {
   var listener = shortcuts.Listener()

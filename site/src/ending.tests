@@ -1,4 +1,4 @@
-import test_tabs { BrowserTab, css, role }
+import test_tabs { BrowserTab, css, role, wait }
 import ./helpers { call_crossing, open, play_solution, throw_at, tide }
 import ./rules/levels
 
@@ -50,6 +50,20 @@ test "when the rocks run out, those who can still cross, and the rest are cut of
   expect tab.count(css(".ferry")) == 1 and tab.stored(:local, "stones-before-the-tide") is none
   tab.click("Take that back")
   expect verdict(tab) == "" and tide(tab) == "Tide 4"
+}
+
+test "a win is kept under its own estuary, even if another is opened while the family crosses" {
+  tab = open("/?estuary=2")
+  tab.click("Estuaries")
+  tab.click(css(".atlas li:nth-child(1) a"))
+  throw_at(tab, 4, 3)
+  throw_at(tab, 8, 3)
+  tab.click("Call the crossing")
+  tab.back()
+  wait(8s)
+  expect tab.texts(css("h1")) == ["Heavy Going"] and tide(tab) == "Tide 0" and verdict(tab) == ""
+  tab.click("Estuaries")
+  expect tab.texts(css(".atlas small"))[..2] == ["Best 2 · par 2", "Par 4"]
 }
 
 test "nothing more can be thrown once everyone is ashore" {

@@ -5,6 +5,7 @@ import storage
 import ./rules/levels
 import ./rules/place { Place }
 import ./rules/records { Records }
+import ./rules/session { Win }
 
 // Everyone gets the same wild estuary on the same date.
 pub fn todays_place() -> Place {
@@ -25,9 +26,9 @@ live saved = storage.slot("stones-before-the-tide", Records {})
 
 pub fn best(place: Place) -> Int? { @saved.value.best.get(place.key()) }
 
-pub fn record(place: Place, throws: Int) {
-  name = place.key()
-  @saved.change(it => it.add(name, throws))
+pub fn record(win: Win) {
+  name = win.place.key()
+  @saved.change(it => it.add(name, win.throws))
 }
 
 // An address that names no estuary leads to the first one that hasn't been crossed, or to

@@ -29,6 +29,9 @@ pub live scene: Scene? = if @is_busy and @current.turns.last() is some(turn) {
   none
 }
 
+// Otherwise the page would be stuck on a move that nothing is going to finish.
+tested claim @is_busy == playback.show.running
+
 // What a call would bring about now.
 pub live prospect = @game.next_crossing()
 pub live can_call = not @is_busy and not @prospect.walkers.is_empty()
@@ -118,9 +121,8 @@ pub fn throw() {
 
 pub fn call_crossing() {
   crossing = @current.call_crossing() else return
-  after = copy @current.latest
-  if after.outcome() == :safe { journey.record(@place, after.estuary.tide) }
-  begin_move(words.after_crossing(crossing.walkers, after.walkers_on(:sandbank)))
+  if @current.win() is some(win) { journey.record(win) }
+  begin_move(words.after_crossing(crossing.walkers, @current.latest.walkers_on(:sandbank)))
 }
 
 fn begin_move(report: Str) {

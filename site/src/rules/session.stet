@@ -1,6 +1,7 @@
 // All that the page knows of its game: which estuary is open, the moves that stand, and whether the
 // last of them is still being played out. A handler can only change it by the methods here.
 import ./crossing { Crossing }
+import ./family { Walker }
 import ./forecast { Forecast }
 import ./game { Game }
 import ./level { Level }
@@ -126,4 +127,15 @@ pub fn Session.restart(edit self) {
   @turns.clear()
   @latest = @level.start()
   @is_busy = false
+}
+
+// Only `Session.win` can make one, so no result is recorded for a game that hasn't been won.
+pub type Win { pub readonly place: Place, pub readonly throws: Int }
+
+pub fn Session.win(self) -> Win? {
+  claim (result is not none) == every walker: Walker { @latest.bank_of(walker) == :shore }
+  claim if result is some(win) { win.place == @place and win.throws == throws_in(@turns) }
+
+  if not @latest.walkers_on(:sandbank).is_empty() { return none }
+  Win { place: @place, throws: @latest.estuary.tide }
 }
