@@ -48,6 +48,7 @@ pub fn plan(estuary: Estuary, waiting: [Walker]) -> Crossing {
   claim result.is_safe_in(estuary)
   claim result.shares_no_stone()
   claim result.is_fair_in(estuary)
+  claim terminates
 
   // Only those who are waiting go, and nobody who could have crossed alone is left behind.
   claim every walker in result.walkers { waiting.has(walker) and can_cross(walker, estuary) }

@@ -39,8 +39,12 @@ pub fn Level.hint(self) -> List<Cell> {
 
 // The game as it ends when the solution is played. It's none if the rules refuse one of its throws.
 pub fn Level.solved(self) -> Game? {
+  claim if result is some(game) { game.estuary.tide == @par() }
+
   var game = @start()
-  for move in @solution {
+  for at, move in @solution {
+    invariant game.estuary.tide == @solution[..at].count(done => done is :throw(_))
+
     match move {
       :throw(throw) => _ = game.throw(throw) catch _ { return none }
       :call => _ = game.call_crossing()

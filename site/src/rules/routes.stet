@@ -34,6 +34,7 @@ data Walk { cells: Route, end: Cell, effort: Int }
 // Finds a route that reaches the shore as early as any can, while keeping out of the way of those
 // that are `taken`. It's none only if there's no route at all.
 pub fn quickest(estuary: Estuary, stride: Int, taken: [Route]) -> Route? {
+  proved require stride >= 0
   claim if result is some(route) { is_route(route, estuary, stride, taken) }
   claim every other: Attempt {
     if is_route(other.cells, estuary, stride, taken) {
@@ -41,10 +42,16 @@ pub fn quickest(estuary: Estuary, stride: Int, taken: [Route]) -> Route? {
     }
   }
 
+  claim terminates
+
   footholds = estuary.footholds()
+  spec last_beat = taken.map(route => route.size).max() else 0
   var walks = footholds.filter(cell => cell.is_sandbank()).map(set_out)
   var beat = 0
   loop {
+    // Either the others get nearer the shore, or the walks get somewhere new.
+    decreases (max(0, last_beat - beat), footholds.count(cell => not reaches(walks, cell)))
+    invariant every walk in walks { footholds.has(walk.end) }
     invariant every walk in walks {
       is_walk(walk.cells, estuary, stride, taken)
         and walk.cells.size == beat + 1
@@ -81,6 +88,13 @@ pub fn quickest(estuary: Estuary, stride: Int, taken: [Route]) -> Route? {
       return none
     }
 
+    prove if beat >= last_beat {
+      footholds.count(cell => not reaches(longer, cell))
+        < footholds.count(cell => not reaches(walks, cell))
+    } by {
+      gets_somewhere_new(footholds, walks, longer)
+    }
+
     walks = longer
     beat += 1
   }
@@ -109,6 +123,18 @@ proof fn never_escapes(
   if later > beat {
     never_escapes(route, later - 1, beat, walks, estuary, stride, taken)
   }
+}
+
+proof fn gets_somewhere_new(cells: [Cell], walks: [Walk], longer: [Walk]) {
+  require every walk in walks { reaches(longer, walk.end) }
+
+  spec left = cells.count(cell => not reaches(longer, cell))
+  claim left <= cells.count(cell => not reaches(walks, cell))
+  claim if any cell in cells { reaches(longer, cell) and not reaches(walks, cell) } {
+    left < cells.count(cell => not reaches(walks, cell))
+  }
+
+  if cells.size > 0 { gets_somewhere_new(cells[..cells.size - 1], walks, longer) }
 }
 
 fn reaches(walks: [Walk], cell: Cell) -> Bool { walks.any(walk => walk.end == cell) }

@@ -20,6 +20,8 @@ data Shoal { cell: Cell, height: Int }
 
 // A draft is played through by the real rules, and is only given out if everyone gets across.
 pub fn level(seed: Int) -> Level {
+  claim result.solved() is some(game) and game.outcome() == :safe
+
   var rng = random.new(seed)
   title = "{birds[rng.below(birds.size)]} {waters[rng.below(waters.size)]}"
   loop {
