@@ -51,3 +51,11 @@ test "today's tide is numbered by the date" {
   tab.click(css(".atlas li:nth-child(10) a"))
   expect tab.address().ends_with("?wild={"{time.date(Clock.now())}".replace("-", "")}")
 }
+
+test "once every charted estuary has been crossed, a bare address leads to today's" {
+  tab = open()
+  best = List.filled_by(9, at => "\"estuary={at + 1}\":9").join(",")
+  tab.store(:local, "stones-before-the-tide", "\{\"best\":\{{best}}}")
+  tab.visit("/")
+  expect tab.address().contains("?wild=2027")
+}

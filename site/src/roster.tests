@@ -33,3 +33,12 @@ test "the rings show where a stone would help Pip, or whoever is picked" {
   tab.click(css(".member.gran"))
   expect tab.count(css(".next-step.pip")) == 0 and tab.count(css(".next-step.gran")) > 0
 }
+
+test "a rock that can't be thrown says why" {
+  tab = open("/?estuary=8")
+  boulder = css("[data-rock='sandbank boulder'] .detail")
+  far_boulder = css("[data-rock='shore boulder'] .detail")
+  expect tab.texts(boulder) == ["flies 4"] and tab.texts(far_boulder) == ["Nobody there"]
+  call_crossing(tab)
+  expect tab.texts(boulder) == ["Too heavy for Pip"] and tab.texts(far_boulder) == ["flies 4"]
+}

@@ -1,17 +1,24 @@
+import ../rules/level { Move }
 import ../rules/levels
 
-test "on every beat of a crossing, each walker is drawn on the foothold that their route says" (
-  camera: Camera,
-) {
-  var before = levels.all[0].start()
-  for move in levels.all[0].solution {
-    if move is :throw(throw) { _ = before.throw(throw) }
+test "on every beat of a crossing, each walker is drawn on the foothold that their route says" {
+  (level, camera) = (each(levels.all), each(Camera.all))
+  var game = level.start()
+  for move in level.solution + [Move.call] {
+    match move {
+      :throw(throw) => _ = game.throw(throw)
+      :call => watch_crossing(edit game, camera)
+    }
   }
 
-  var after = copy before
+  expect game.outcome() == :safe
+}
+
+fn watch_crossing(edit after: Game, camera: Camera) {
+  before = copy after
   crossing = after.call_crossing()
   scene = Scene { before, after, event: :crossing(crossing) }
-  expect crossing.walkers.size == 4
+  expect not crossing.walkers.is_empty()
   for i, walker in crossing.walkers {
     for beat, cell in crossing.routes[i] {
       if cell.is_bank() { continue }
