@@ -1,5 +1,6 @@
 // An estuary to play, with its rocks and one known way across.
 import ./estuary { Estuary }
+import ./family { Walker }
 import ./game { Game }
 import ./grid { Cell, Column, Row, cell_at }
 import ./rocks { Rock }
@@ -26,7 +27,12 @@ pub data Level {
   solution: List<Move>,
 } where estuary.tide == 0
 
-pub fn Level.start(self) -> Game { Game(@estuary, @sandbank_pile, @shore_pile) }
+pub fn Level.start(self) -> Game {
+  claim result.estuary == @estuary and every walker: Walker { result.bank_of(walker) == :sandbank }
+  claim result.pile(:sandbank) == @sandbank_pile and result.pile(:shore) == @shore_pile
+
+  Game(@estuary, @sandbank_pile, @shore_pile)
+}
 
 // The number of throws to match or beat.
 pub fn Level.par(self) -> Int { @solution.count(move => move is :throw(_)) }
