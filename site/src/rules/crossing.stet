@@ -63,7 +63,6 @@ pub fn plan(estuary: Estuary, waiting: [Walker]) -> Crossing {
       Int(gone) < at and every j in 0..i { walkers[j].stride < gone.stride }
     }
 
-    invariant every gone in walkers { waiting.has(gone) and can_cross(gone, estuary) }
     invariant every earlier in Walker.all[..at] {
       if waiting.has(earlier) { walkers.has(earlier) or not can_cross(earlier, estuary) }
     }

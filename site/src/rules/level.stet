@@ -48,9 +48,7 @@ pub fn Level.solved(self) -> Game? {
   claim if result is some(game) { game.estuary.tide == @par() }
 
   var game = @start()
-  for at, move in @solution {
-    invariant game.estuary.tide == @solution[..at].count(done => done is :throw(_))
-
+  for move in @solution {
     match move {
       :throw(throw) => _ = game.throw(throw) catch _ { return none }
       :call => _ = game.call_crossing()

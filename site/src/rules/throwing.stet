@@ -101,7 +101,6 @@ fn skid(estuary: Estuary, throw: Throw, lands: Cell) -> Cell {
     next = along(mark, throw.aim, distance(mark, lands) + slid + 1) else break
     if next.is_bank() or estuary.has_stone(next) { break }
     proof line_has_no_gaps(throw.from, throw.aim, first + slid, rests, next)
-    proof grid.distance_is_fair(lands, rests, next)
     rests = next
   }
 
@@ -113,12 +112,7 @@ proof fn short_throws_come_down(bank: Bank, rock: Rock, aim: Cell) {
   require not aim.is_bank() and distance(bank.mark(), aim) > rock.reach
   claim along(bank.mark(), aim, rock.reach) is not none
 
-  prove is_on_line(rounded(bank.mark(), aim, rock.reach), bank.mark(), aim, rock.reach) by {
-    cases bank
-    cases rock
-    cases aim.column
-    cases aim.row
-  }
+  prove is_on_line(rounded(bank.mark(), aim, rock.reach), bank.mark(), aim, rock.reach)
 }
 
 // The line's point, rounded to a column and then to a row.
@@ -138,14 +132,9 @@ proof fn line_has_no_gaps(bank: Bank, aim: Cell, spaces: Column, here: Cell, nex
   claim distance(here, next) <= 1
 
   prove (next.column - here.column).abs() <= 1 by {
-    cases bank
     cases aim.column
     cases aim.row
   }
 
-  prove (next.half_rows() - here.half_rows()).abs() <= 2 by {
-    cases bank
-    cases aim.column
-    cases aim.row
-  }
+  prove (next.half_rows() - here.half_rows()).abs() <= 2
 }
