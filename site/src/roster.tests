@@ -42,3 +42,12 @@ test "a rock that can't be thrown says why" {
   call_crossing(tab)
   expect tab.texts(boulder) == ["Too heavy for Pip"] and tab.texts(far_boulder) == ["flies 4"]
 }
+
+test "no ring is a step from a stone that the next throw will drown" {
+  tab = open("/?estuary=7")
+  tab.click(css(".member.mom"))
+
+  // Mom can get to the cobble at 4,3, but it's only one mark up. So she needs a stone within four
+  // spaces of the sandbank, and those columns have 28.
+  expect tab.count(css(".next-step.mom")) == 28
+}
