@@ -1,5 +1,6 @@
-import ./estuary { Stone }
+import ./estuary { Height, Stone }
 import ./family { Walker }
+import ./grid { cell_at }
 import ./helpers { with_middle_row }
 import ./routes
 
@@ -22,4 +23,37 @@ test "there are rings just when the planner finds no route, and each is on water
   rings = next_steps(estuary, walker.stride)
   expect rings.is_empty() == (routes.quickest(estuary, walker.stride, []) is not none)
   expect rings.all(cell => not estuary.is_dry(cell))
+}
+
+// Where a walker could get to, once a boulder has been thrown into this space.
+fn reach_after_throw(estuary: Estuary, cell: Cell, stride: Int) -> List<Cell> {
+  var after = copy estuary
+  after.receive(Stone { cell, rock: :boulder })
+  dry = after.footholds()
+  var reached = dry.filter(foothold => foothold.column == 0), at = 0
+  while at < reached.size {
+    from = reached[at]
+    reached.extend(dry.filter(next => distance(from, next) <= stride and not reached.has(next)))
+    at += 1
+  }
+
+  reached
+}
+
+type Shoal = Int where 1 <= it <= 3
+
+test "the rings are just where a thrown stone gets a walker farther than a wasted one" (
+  shoals: [(Cell, Shoal); 8],
+  walker: Walker,
+) {
+  var bed = List.filled(91, Height(-3))
+  for (cell, height) in shoals { bed[cell.index()] = height }
+  estuary = Estuary.at_low_water(bed, [])
+
+  // A stone on the sandbank raises the tide, and helps nobody.
+  in_vain = reach_after_throw(estuary, cell_at(0, 0), walker.stride)
+  expect next_steps(estuary, walker.stride) == all_cells().filter(
+    cell => in_vain.all(other => other.column < cell.column)
+      and reach_after_throw(estuary, cell, walker.stride).has(cell)
+  )
 }
