@@ -33,7 +33,7 @@ pub view Help(on.close) {
       </li>
       <li>
         <b>"Mind their strides. "</b>
-        "Pip can step two spaces, and Uncle five. The rings show where a stone would take someone farther."
+        "Pip can step two spaces, and Uncle five. The rings show where a stone would take someone farther, allowing for the mark that it adds to the tide."
       </li>
       <li>
         <b>"Call the crossing. "</b>

@@ -5,13 +5,13 @@ import ./helpers { with_middle_row }
 import ./routes
 
 test "the next steps lie ahead of the farthest foothold that can be got to" {
-  steps = next_steps(with_middle_row("9 +1 9 9 9 +1 9 9 9 9 9"), 2)
+  steps = next_steps(with_middle_row("9 +2 9 9 9 +2 9 9 9 9 9"), 2)
   expect steps.map(cell => (cell.column, cell.row))
     == [(3, 1), (3, 2), (4, 2), (3, 3), (4, 3), (3, 4), (4, 4)]
 }
 
-test "someone who can cross needs no more steps" {
-  expect next_steps(with_middle_row("9 9 9 +1 9 9 9 +1 9 9 9"), 4).is_empty()
+test "someone whose route will outlast a throw needs no more steps" {
+  expect next_steps(with_middle_row("9 9 9 +2 9 9 9 +2 9 9 9"), 4).is_empty()
 }
 
 test "there are rings just when the planner finds no route, and each is on water" (
