@@ -1,5 +1,5 @@
 import test_tabs { BrowserTab, css, role, wait }
-import ./helpers { call_crossing, open, play_solution, throw_at, tide }
+import ./helpers { aim_at, call_crossing, open, play_solution, throw_at, tide }
 import ./rules/levels
 
 with test_tabs
@@ -70,4 +70,16 @@ test "nothing more can be thrown once everyone is ashore" {
   tab = open("/?estuary=5")
   play_solution(tab, levels.all[4])
   expect tab.count(css(".rock:not(:disabled)")) == 0
+}
+
+test "holding Space on the last throw doesn't wipe the game before it can be taken back" {
+  tab = open()
+  call_crossing(tab)
+  for _ in 0..3 { throw_at(tab, 1, 0) }
+  aim_at(tab, 1, 0)
+  tab.key_down("space")
+  wait(2s)
+  tab.key_repeat("space")
+  tab.key_up("space")
+  expect tide(tab) == "Tide 4" and tab.is_visible("Take that back")
 }
