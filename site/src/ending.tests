@@ -83,3 +83,47 @@ test "holding Space on the last throw doesn't wipe the game before it can be tak
   tab.key_up("space")
   expect tide(tab) == "Tide 4" and tab.is_visible("Take that back")
 }
+
+type LastMove = losing_throw | losing_call | winning_call
+
+// Plays up to a game's last move, and gives the focus to the control that makes it.
+fn get_ready_for(tab: BrowserTab, last: LastMove) {
+  match last {
+    :losing_throw => {
+      call_crossing(tab)
+      for _ in 0..3 { throw_at(tab, 1, 0) }
+      aim_at(tab, 1, 0)
+    }
+    :losing_call => {
+      for _ in 0..4 { throw_at(tab, 1, 0) }
+      tab.focus("Call the crossing")
+    }
+    :winning_call => {
+      throw_at(tab, 4, 3)
+      throw_at(tab, 8, 3)
+      tab.focus("Call the crossing")
+    }
+  }
+}
+
+test "however a game ends, its result stays until a key is pressed afresh" {
+  set_time_limit(120s)
+  (last, key) = (each(LastMove.all), each("enter", "space"))
+  tab = open()
+  get_ready_for(tab, last)
+
+  // A button takes Space when it's let go, so there the held key is a second press.
+  if key == "space" and last != :losing_throw { tab.press(key) }
+  tab.key_down(key)
+  for _ in 0..16 {
+    wait(500ms)
+    tab.key_repeat(key)
+  }
+
+  tab.key_up(key)
+  expect tab.texts(css(".ending h2"))
+    == [if last == :winning_call { "Home and dry!" } else { "Cut off by the tide" }]
+
+  tab.press(key)
+  expect verdict(tab) == "" and tide(tab) == "Tide 0"
+}
