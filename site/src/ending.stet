@@ -14,8 +14,19 @@ pub view Ending() {
   }
 }
 
+// It takes the focus, so a Space that's still down from the last move mustn't press its button.
+view Card(children: view()) {
+  <section
+    class="ending"
+    aria-label="The result"
+    on.keydown={if event.repeat and event.key == " " { event.prevent_default() }}
+  >
+    children()
+  </section>
+}
+
 view Safe(throws: Int, par: Int) {
-  <section class="ending" aria-label="The result">
+  <Card>
     <div class="award"><Stars earned={records.stars(throws, par)}/></div>
     <h2>"Home and dry!"</h2>
     <p>{words.score(throws, par, journey.best(play.place) else throws)}</p>
@@ -29,11 +40,11 @@ view Safe(throws: Int, par: Int) {
         "Next estuary"
       </button>
     </footer>
-  </section>
+  </Card>
 }
 
 view Stranded() {
-  <section class="ending" aria-label="The result">
+  <Card>
     <h2>"Cut off by the tide"</h2>
     <p>
       "There's no rock left that anyone can throw, so "
@@ -43,5 +54,5 @@ view Stranded() {
       <button on.click={play.take_back()}>"Take that back"</button>
       <button class="primary" autofocus on.click={play.start_over()}>"Try again"</button>
     </footer>
-  </section>
+  </Card>
 }
