@@ -49,6 +49,14 @@ test "the hint flags where the rocks stop, and isn't carried to the next estuary
   expect tab.texts(css(".flag")) == ["1", "2"]
 }
 
+test "the hint doesn't promise par to someone who has already gone over it" {
+  tab = open()
+  for _ in 0..3 { throw_at(tab, 1, 0) }
+  tab.click("Hint")
+  expect news(tab)
+    == "From a fresh start, rocks that come to rest at the flags can get everyone across in par."
+}
+
 test "R goes round the rocks, and the preview follows the one in hand" {
   tab = open("/?estuary=3")
   aim_at(tab, 7, 4)
