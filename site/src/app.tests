@@ -1,6 +1,7 @@
-import test_tabs { css, open_tab }
+import test_tabs { css, open_tab, role, wait }
 import ./helpers { aim_at, height_at, news, open, play_solution, throw_at, tide }
 import ./rules/levels
+import ./rules/place { Place }
 
 with test_tabs
 
@@ -55,6 +56,22 @@ test "the hint doesn't promise par to someone who has already gone over it" {
   tab.click("Hint")
   expect news(tab)
     == "From a fresh start, rocks that come to rest at the flags can get everyone across in par."
+}
+
+type Opening = no_move | wasted_throw | early_call
+
+test "doing as the hint says wins in par, whatever had been done before" {
+  set_time_limit(120s)
+  (place, opening) = (each(Place.charted(1), :charted(8), :wild(42)), each(Opening.all))
+  tab = open("/?{place.key()}")
+  if opening == :wasted_throw { throw_at(tab, 1, 0) }
+  if opening == :early_call { tab.press("c") }
+  wait(8s)
+  tab.click("Hint")
+  if news(tab).contains("fresh start") and tab.is_enabled("Undo") { tab.click("Restart") }
+
+  play_solution(tab, place.level())
+  expect tab.is_visible(role(:img, "3 of 3 stars"))
 }
 
 test "R goes round the rocks, and the preview follows the one in hand" {
