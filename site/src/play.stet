@@ -82,7 +82,7 @@ pub fn toggle_hint() {
   @shows_hint = not @shows_hint
   @is_aiming = false
   @news = if @shows_hint {
-    "Rocks that come to rest at the flags can get everyone across in par."
+    "From a fresh start, rocks that come to rest at the flags can get everyone across in par."
   } else {
     ""
   }
