@@ -104,6 +104,25 @@ test "the fullest estuary fits a phone either way up, with its controls in sight
   }
 }
 
+test "on a small phone that's on its side, the result's buttons aren't cut off" {
+  set_time_limit(120s)
+  tab = open()
+  tab.set_reduced_motion(true)
+  play_solution(tab, levels.all[0])
+  tab.resize(568, 320)
+  wait(1s)
+  (stage, button) = (tab.bounding_box(css(".stage")), tab.bounding_box("Next estuary"))
+  expect button.y + button.height <= stage.y + stage.height
+}
+
+test "on a narrow phone, the family's roster isn't cut off" {
+  set_time_limit(120s)
+  tab = open("/?estuary=9")
+  tab.resize(320, 568)
+  expect tab.bounding_box(css(".member.pip")).x >= 0.0
+    and not tab.overflows_horizontally(css("html"))
+}
+
 test "a game plays through with the sound on, and it stays off once it's been turned off" {
   set_time_limit(120s)
   tab = open_tab("/")
