@@ -1,5 +1,5 @@
-import test_tabs { css, open_tab, role, wait }
-import ./helpers { aim_at, height_at, news, open, play_solution, throw_at, tide }
+import test_tabs { BrowserTab, css, open_blank_tab, open_tab, role, wait }
+import ./helpers { aim_at, call_crossing, height_at, news, open, play_solution, throw_at, tide }
 import ./rules/levels
 import ./rules/place { Place }
 
@@ -121,6 +121,46 @@ test "on a narrow phone, the family's roster isn't cut off" {
   tab.resize(320, 568)
   expect tab.bounding_box(css(".member.pip")).x >= 0.0
     and not tab.overflows_horizontally(css("html"))
+}
+
+const windows = [(320, 568), (360, 640), (568, 320), (667, 320), (720, 530), (1024, 768)]
+
+fn expect_inside(tab: BrowserTab, parts: Str, frame: Str) {
+  (boxes, room) = (tab.bounding_boxes(css(parts)), tab.bounding_box(css(frame)))
+  expect not boxes.is_empty()
+  for box in boxes {
+    expect room.x <= box.x and box.x + box.width <= room.x + room.width
+    expect room.y <= box.y and box.y + box.height <= room.y + room.height
+  }
+}
+
+type Showing = aiming | ready | won | lost
+
+test "on any window, every control, the news and the result lie inside their frames" {
+  set_time_limit(120s)
+  showing = each(Showing.all)
+  tab = open_blank_tab()
+  tab.add_touch_screen()
+  tab.set_reduced_motion(true)
+  tab.visit(if showing == :aiming { "/?estuary=9" } else { "/?estuary=1" })
+  tab.resize(1280, 760)
+  match showing {
+    :aiming => aim_at(tab, 11, 6)
+    :ready => for column in [4, 8] { throw_at(tab, column, 3) }
+    :won => play_solution(tab, levels.all[0])
+    :lost => {
+      for _ in 0..4 { throw_at(tab, 1, 0) }
+      call_crossing(tab)
+    }
+  }
+
+  for (width, height) in windows {
+    tab.resize(width, height)
+    expect not tab.overflows_horizontally(css("html"))
+    expect_inside(tab, "button", ".game")
+    expect_inside(tab, ".news > :not(.sr-only)", ".news")
+    if showing is :won | :lost { expect_inside(tab, ".ending", ".stage") }
+  }
 }
 
 test "a game plays through with the sound on, and it stays off once it's been turned off" {
