@@ -71,11 +71,19 @@ nav button, .orders button:not(.call) { border: 1px solid var(--line); backgroun
   nav span, .orders span { position: absolute; width: 1px; height: 1px; overflow: hidden; clip-path: inset(50%); }
 }
 
+@media (max-width: 359px) {
+  .call :global(svg) { display: none; }
+}
+
 /* On a phone that's on its side, the controls go beside the picture. */
 @media (orientation: landscape) and (max-height: 520px) {
   .game { grid-template: auto minmax(180px, 1fr) auto / minmax(0, 1fr) 236px; }
   .dock { grid-area: 1 / 2 / 4; align-content: center; gap: 6px; }
-  .news { align-content: center; height: 38px; padding: 0 10px; }
   .orders { display: grid; }
   .orders button { height: 36px; }
+}
+
+/* Only here is the news sure to fit on two lines. */
+@media (min-width: 780px) and (max-height: 520px) {
+  .news { align-content: center; height: 38px; padding: 0 10px; }
 }

@@ -123,7 +123,9 @@ test "on a narrow phone, the family's roster isn't cut off" {
     and not tab.overflows_horizontally(css("html"))
 }
 
-const windows = [(320, 568), (360, 640), (568, 320), (667, 320), (720, 530), (1024, 768)]
+const windows = [
+  (320, 568), (360, 640), (568, 320), (667, 320), (720, 530), (780, 360), (1024, 768),
+]
 
 fn expect_inside(tab: BrowserTab, parts: Str, frame: Str) {
   (boxes, room) = (tab.bounding_boxes(css(parts)), tab.bounding_box(css(frame)))

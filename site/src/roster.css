@@ -39,6 +39,11 @@
   .state { font-size: 11px; }
 }
 
-@media (orientation: landscape) and (max-height: 520px) {
+@media (max-width: 389px) {
+  .member { grid-template-columns: 20px auto; }
+  .member :global(svg) { width: 20px; height: 20px; }
+}
+
+@media (max-width: 359px), (orientation: landscape) and (max-height: 520px) {
   .roster > div { grid-template-columns: 1fr 1fr; }
 }
