@@ -7,6 +7,9 @@ pub type Bank = sandbank | shore
 
 // Whoever throws from a bank stands in the middle of its edge.
 pub fn Bank.mark(self) -> Cell {
+  claim result.is_sandbank() == (self == :sandbank) and result.is_shore() == (self == :shore)
+  claim result.row == rows - 1 - result.row
+
   cell_at(if self == :sandbank { 0 } else { columns - 1 }, rows / 2)
 }
 
