@@ -94,7 +94,8 @@ pub fn pick(hand: Hand) { @picked = hand }
 
 pub fn pick_next() {
   hand = @in_hand else return
-  @picked = @hands[((@hands.find(hand) else 0) + 1) % @hands.size]
+  at = @hands.find(hand) else panic("the rock in hand is one that can be thrown")
+  @picked = @hands[(at + 1) % @hands.size]
 }
 
 pub fn aim_at(target: Cell?) {

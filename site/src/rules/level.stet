@@ -39,7 +39,7 @@ pub fn Level.par(self) -> Int { @solution.count(move => move is :throw(_)) }
 
 // The spaces where the solution's rocks come to rest.
 pub fn Level.hint(self) -> List<Cell> {
-  game = @solved() else return []
+  game = @solved() else panic("a level's solution keeps the rules")
   game.estuary.stones[@estuary.stones.size..].map(stone => stone.cell)
 }
 

@@ -120,10 +120,12 @@ fn shape_bed(edit rng: Rng, beds: [Shoal]) -> Bed {
   }
 
   all_cells().map(cell => {
-    slope = shoals.map(shoal => shoal.height - 3 * distance(shoal.cell, cell) / 2).max() else 0
+    slope = shoals.map(shoal => shoal.height - 3 * distance(shoal.cell, cell) / 2).max()
+      else panic("there are shoals")
 
     // The ground beside a foothold is no higher than its own, so that there's no easy way round it.
-    limit = beds.map(bed => bed.height + 2 * max(0, distance(bed.cell, cell) - 1)).min() else 0
+    limit = beds.map(bed => bed.height + 2 * max(0, distance(bed.cell, cell) - 1)).min()
+      else panic("there are footholds")
     exact = beds.first_where(bed => bed.cell == cell)?.height
     (exact else min(slope, limit)).clamp(-9, 9)
   })

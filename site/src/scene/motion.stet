@@ -76,7 +76,9 @@ pub fn Scene.pose(self, walker: Walker, seconds: F64, camera: Camera) -> Pose {
 }
 
 // The last beat that a walker spends on the sandbank.
-fn departure(route: [Cell]) -> Int { route.find_last_where(cell => cell.is_sandbank()) else 0 }
+fn departure(route: [Cell]) -> Int {
+  route.find_last_where(cell => cell.is_sandbank()) else panic("a route starts on the sandbank")
+}
 
 fn on_route(stops: [Point], leaves: Int, start: Pose, end: Pose, beat: F64) -> Pose {
   arrives = stops.size - 1
