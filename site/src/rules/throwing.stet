@@ -62,8 +62,8 @@ pub fn fly(estuary: Estuary, throw: Throw) -> Flight? {
   Flight { lands, rests: skid(estuary, throw, lands) }
 }
 
-// The rock has slid away from its thrower, along the line and through open water. It has gone its
-// full length, unless the next space on the line is closed to it.
+// The rock has slid away from its thrower, along the line and over bare ground, wet or dry. It has
+// gone its full length, unless the next space on the line is closed to it.
 pub spec fn is_whole_skid(estuary: Estuary, throw: Throw, flight: Flight) -> Bool {
   start = throw.from.mark()
   first = distance(start, flight.lands)
