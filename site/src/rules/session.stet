@@ -4,12 +4,19 @@ import ./crossing { Crossing }
 import ./family { Walker }
 import ./forecast { Forecast }
 import ./game { Game }
-import ./level { Level }
+import ./level { Level, Move }
 import ./place { Place }
 import ./throwing { Throw }
 
 pub type Event = throw(Forecast) | crossing(Crossing)
 pub data Turn { before: Game, event: Event }
+
+fn Turn.move(self) -> Move {
+  match @event {
+    :throw(told) => :throw(told.throw)
+    :crossing(_) => :call
+  }
+}
 
 pub type Session {
   pub readonly place: Place,
@@ -45,6 +52,29 @@ pub fn Session.new(place: Place) -> Session {
 
   level = place.level()
   Session { place, latest: level.start(), level, turns: [], is_busy: false }
+}
+
+// The moves that stand, which are all that's needed to bring this game back.
+pub fn Session.moves(self) -> List<Move> { @turns.map(turn => turn.move()) }
+
+// The game after these moves, with none left to play out. It's a fresh one if the rules refuse any
+// of them, or if they win.
+pub fn Session.resume(place: Place, moves: [Move]) -> Session {
+  claim result.place == place and not result.is_busy and result.win() is none
+  claim result.turns.is_empty() or result.moves() == moves
+
+  var session = Session(place)
+  for move in moves {
+    is_taken = match move {
+      :throw(throw) => session.throw(throw) is not none
+      :call => session.call_crossing() is not none
+    }
+
+    if not is_taken { return Session(place) }
+    session.finish_move()
+  }
+
+  if session.win() is none { session } else { Session(place) }
 }
 
 // The page goes on showing the game from before a move, until the move has played out.
