@@ -10,6 +10,7 @@ import ./keys
 import ./piles { Piles }
 import ./play
 import ./roster { Roster }
+import ./shelf
 import ./sound
 import ./stage { Stage }
 import ./words
@@ -17,8 +18,8 @@ import ./words
 // The built site works from any folder.
 const config = site.Config { base: "./" }
 
-// Nothing is saved but the result of a game, and the switch for the sound.
-claim never uses Storage.set except [journey.record, sound.toggle]
+// Nothing is saved but a game in progress, the result of a game, and the switch for the sound.
+claim never uses Storage.set except [shelf.keep, journey.record, sound.toggle]
 
 view Page() {
   var listener = shortcuts.Listener()

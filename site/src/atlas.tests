@@ -5,7 +5,7 @@ import ./rules/wild
 
 with test_tabs
 
-test "choosing an estuary opens it afresh, but choosing the open one keeps its game" {
+test "choosing an unplayed estuary opens it afresh, but choosing the open one keeps its game" {
   tab = open()
   throw_at(tab, 4, 3)
   tab.click("Estuaries")

@@ -45,6 +45,14 @@ pub fn throw_at(tab: BrowserTab, column: Column, row: Row) {
   wait(2s)
 }
 
+pub fn pick(tab: BrowserTab, rock: Str) { tab.click(css("[data-rock='sandbank {rock}']")) }
+
+// Opens a charted estuary from the list.
+pub fn choose(tab: BrowserTab, number: Int) {
+  tab.click("Estuaries")
+  tab.click(css(".atlas li:nth-child({number}) a"))
+}
+
 pub fn call_crossing(tab: BrowserTab) {
   tab.click("Call the crossing")
   wait(8s)

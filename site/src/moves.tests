@@ -1,7 +1,7 @@
 // Presses things in any order, and compares the page with a plain list of games.
 import random
 import test_tabs { BrowserTab, css, wait }
-import ./helpers { aim_at, open, tide }
+import ./helpers { aim_at, choose, open, tide }
 import ./rules/game { Game }
 import ./rules/grid { cell_at }
 import ./rules/levels
@@ -11,17 +11,30 @@ import ./rules/throwing { Bank, Throw }
 with test_tabs
 
 // `glance` is too short for a move to play out, even several times over.
-type Step = throw(Spot) | call | undo | restart | open_other | glance | settle
+type Step = throw(Spot) | call | undo | restart | open_other | reload | glance | settle
 type Spot = near | far
 
 const every_step: List<Step> = [
-  :throw(:near), :throw(:far), :call, :undo, :restart, :open_other, :glance, :settle,
+  :throw(:near), :throw(:far), :call, :undo, :restart, :open_other, :reload, :glance, :settle,
 ]
 
-// `games` has the start, and then the game after each move that stands.
-type Model { number: Int, games: List<Game>, is_busy: Bool = false }
+// `games` has the start, and then the game after each move that stands. `left` has the same for
+// each estuary, as it was when it was last open.
+type Model {
+  number: Int = 1,
+  games: List<Game> = [levels.all[0].start()],
+  left: Map<Int, List<Game>> = Map(),
+  is_busy: Bool = false,
+}
 
-fn Model.new(number: Int) -> Model { Model { number, games: [levels.all[number - 1].start()] } }
+fn Model.open(edit self, number: Int) {
+  if @games[@games.size - 1].outcome() == :safe { @games.truncate(1) }
+  @left[@number] = @games
+  @games = @left.get(number) else [levels.all[number - 1].start()]
+  @number = number
+  @is_busy = false
+}
+
 fn Model.shown(self) -> Game { @games[@games.size - 1 - Int(@is_busy)] }
 
 // No rock is picked, so it's the first that can be thrown.
@@ -58,12 +71,16 @@ fn take_step(tab: BrowserTab, edit model: Model, step: Step) {
     }
     :restart => if model.games.size > 1 {
       tab.click("Restart")
-      model = Model(model.number)
+      model.games.truncate(1)
+      model.is_busy = false
     }
     :open_other => {
-      model = Model(if model.number == 1 { 9 } else { 1 })
-      tab.click("Estuaries")
-      tab.click(css(".atlas li:nth-child({model.number}) a"))
+      model.open(if model.number == 1 { 9 } else { 1 })
+      choose(tab, model.number)
+    }
+    :reload => {
+      model.open(copy model.number)
+      tab.reload()
     }
     :glance => wait(50ms)
     :settle => {
@@ -75,7 +92,7 @@ fn take_step(tab: BrowserTab, edit model: Model, step: Step) {
 
 fn play_along(steps: [Step]) {
   tab = open("/?estuary=1")
-  var model = Model(1)
+  var model = Model {}
   for step in steps {
     take_step(tab, edit model, step)
     game = model.shown()
@@ -103,6 +120,6 @@ test "the page shows the moves that stand, in whatever order things are pressed"
 test "any step may come in the middle of a throw or a crossing" {
   set_time_limit(120s)
   move = each(Step.throw(:far), :call)
-  step = each(Step.throw(:near), :call, :undo, :restart, :open_other)
+  step = each(Step.throw(:near), :call, :undo, :restart, :open_other, :reload)
   play_along([:throw(:near), :settle, move, :glance, step, :settle, :throw(:far), :settle, :undo])
 }

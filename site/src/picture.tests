@@ -1,9 +1,7 @@
-import test_tabs { BrowserTab, css }
-import ./helpers { aim_at, news, open, throw_at }
+import test_tabs { css }
+import ./helpers { aim_at, news, open, pick, throw_at }
 
 with test_tabs
-
-fn pick(tab: BrowserTab, rock: Str) { tab.click(css("[data-rock='sandbank {rock}']")) }
 
 test "the heap on the sandbank loses the rock that was thrown" {
   tab = open("/?estuary=4")

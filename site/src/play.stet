@@ -7,14 +7,14 @@ import ./rules/forecast
 import ./rules/game { Game }
 import ./rules/grid { Cell, cell_at, columns, rows }
 import ./rules/rocks { Rock }
-import ./rules/session { Session }
 import ./rules/throwing { Bank, Throw }
 import ./scene/motion { Scene }
+import ./shelf
 import ./words
 
 pub data Hand { bank: Bank, rock: Rock }
 
-var current = Session(journey.place_in_address())
+var current = shelf.resume(journey.place_in_address())
 pub live place = @current.place
 pub live level = @current.level
 pub live game = @current.shown()
@@ -49,7 +49,11 @@ pub live followed: Walker? = if @chosen is some(walker) and @stuck.has(walker) {
 pub var shows_hint = false
 
 // What happened last.
-pub var news = ""
+pub var news = greeting()
+
+fn greeting() -> Text {
+  if @current.turns.is_empty() { "" } else { "Carrying on where you left off." }
+}
 
 // The rock that was picked stays in hand for as long as there's one like it to throw.
 var picked: Hand? = none
@@ -130,22 +134,31 @@ fn begin_move(report: Str) {
   playback.show(@scene else panic("no move has been made"))
   @news = report
   @is_aiming = false
+  shelf.keep(@current)
 }
 
 pub fn finish_move() { @current.finish_move() }
 
 pub fn take_back() {
   playback.stop()
-  if @current.take_back() { @news = "That's been taken back." }
+  if not @current.take_back() { return }
+  @news = "That's been taken back."
+  shelf.keep(@current)
 }
 
 pub fn start_over() {
-  playback.stop()
   @current.restart()
+  set_out()
+  shelf.keep(@current)
+}
+
+// Drops all that belonged to the game that was showing before.
+fn set_out() {
+  playback.stop()
   @picked = none
   @chosen = none
   @is_aiming = false
-  @news = ""
+  @news = greeting()
 }
 
 task follow_address {
@@ -153,9 +166,9 @@ task follow_address {
 
   wanted = journey.place_in_address()
   if wanted != @place {
-    @current = Session(wanted)
+    @current = shelf.resume(wanted)
     @shows_hint = false
-    start_over()
+    set_out()
   }
 
   // A bare address would lead somewhere else after a win, so Back needs the full one.
