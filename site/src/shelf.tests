@@ -1,4 +1,4 @@
-import test_tabs { BrowserTab, css, wait }
+import test_tabs { BrowserTab, css, role, wait }
 import ./helpers { aim_at, call_crossing, choose, height_at, news, open, pick, throw_at, tide }
 
 with test_tabs
@@ -112,4 +112,102 @@ test "Try again clears a lost game" {
   tab.click("Try again")
   tab.reload()
   expect tide(tab) == "Tide 0" and tab.count(css(".ending")) == 0
+}
+
+const first_key = "stones-before-the-tide-game/estuary=1"
+const cobble = `{"throw":{"from":"sandbank","rock":"cobble","aim":{"column":1,"row":0}}}`
+
+fn kept_with(moves: [Str]) -> Text { `{"moves":[` + moves.join(",") + "]}" }
+
+test "a kept game that's been spoiled opens afresh, and costs no result and no other game" {
+  set_time_limit(120s)
+  tab = open("/?estuary=2")
+  tab.store(:local, "stones-before-the-tide", `{"best":{"estuary=1":2}}`)
+  throw_at(tab, 2, 2)
+  tab.store(:local, first_key, kept_with(List.filled(4, cobble)))
+  choose(tab, 1)
+  expect tide(tab) == "Tide 4"
+
+  for spoiled in [
+    kept_with(List.filled(5, cobble)),
+    kept_with([cobble, cobble.replace("cobble", "pebble")]),
+    kept_with([cobble, cobble.replace("0", "7")]),
+    kept_with([cobble, `"call"`, `"call"`]),
+    kept_with([cobble])[..30],
+    "nonsense",
+    "",
+    "[".repeat(100_000),
+  ] {
+    tab.store(:local, first_key, spoiled)
+    tab.reload()
+    expect tide(tab) == "Tide 0"
+      and tab.is_disabled("Undo")
+      and news(tab).starts_with("Pick a rock")
+    expect tab.stored(:local, "stones-before-the-tide") == `{"best":{"estuary=1":2}}`
+  }
+
+  expect first_best(tab) == "Best 2 · par 2"
+  throw_at(tab, 4, 3)
+  tab.reload()
+  expect tide(tab) == "Tide 1"
+  choose(tab, 2)
+  expect tide(tab) == "Tide 1"
+}
+
+test "a win that's been written into a kept game opens afresh, and earns nothing" {
+  tab = open()
+  cobbles = ["4", "8"].map(column => cobble.replace("1", column).replace("0", "3"))
+  tab.store(:local, first_key, kept_with([cobbles[0], cobbles[1]]))
+  tab.reload()
+  expect states(tab) == List.filled(4, "Can cross")
+  tab.store(:local, first_key, kept_with([cobbles[0], cobbles[1], `"call"`]))
+  tab.reload()
+  expect tide(tab) == "Tide 0" and first_best(tab) == "Par 2"
+}
+
+test "if the browser won't store, play goes on with no notice, and no older game comes back" {
+  tab = open()
+  throw_at(tab, 4, 3)
+  tab.set_storage_full(true)
+  throw_at(tab, 8, 3)
+  throw_at(tab, 1, 0)
+  tab.click("Undo")
+  expect tide(tab) == "Tide 2" and tab.count(role(:alert)) == 0
+  tab.reload()
+  expect tide(tab) == "Tide 0"
+
+  // A result that can't be saved does get one.
+  call_a_win(tab)
+  expect tab.count(role(:alert)) == 1
+}
+
+test "of two tabs on one estuary, each shows its own game, and the last to play is kept" {
+  (one, two) = (open("/?estuary=1"), open("/?estuary=1"))
+  throw_at(one, 4, 3)
+  expect tide(two) == "Tide 0"
+  throw_at(two, 8, 3)
+  throw_at(one, 4, 3)
+  expect [height_at(one, 4, 3), height_at(one, 8, 3)] == ["+14", "−4"]
+  expect [height_at(two, 4, 3), height_at(two, 8, 3)] == ["−3", "+6"]
+  two.reload()
+  expect [height_at(two, 4, 3), height_at(two, 8, 3)] == ["+14", "−4"]
+}
+
+test "a tab that only looks, or has nothing to undo, leaves the other tab's game alone" {
+  (idle, busy) = (open("/?estuary=2"), open("/?estuary=2"))
+  throw_at(busy, 2, 2)
+  for key in ["u", "c", "h", "left"] { idle.press(key) }
+  choose(idle, 1)
+  idle.close()
+  busy.reload()
+  expect tide(busy) == "Tide 1"
+}
+
+test "tabs that throw at the same moment in different estuaries each keep their game" {
+  tabs = [1, 2, 3].map(number => open("/?estuary={number}"))
+  for tab in tabs { aim_at(tab, 4, 3) }
+  for tab in tabs { tab.press("enter") }
+  tabs[0].click("Restart")
+  for tab in tabs { tab.reload() }
+  expect tabs.map(tab => tide(tab)) == ["Tide 0", "Tide 1", "Tide 1"]
 }
