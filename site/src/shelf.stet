@@ -1,6 +1,6 @@
 // The games in progress, which the browser keeps. Each has a key of its own, so a damaged one or a
 // save in another tab can't lose the rest.
-import ./rules/keeping
+import ./rules/keeping { Stamp }
 import ./rules/place { Place }
 import ./rules/session { Session }
 
@@ -10,9 +10,20 @@ pub fn resume(place: Place) -> Session { keeping.read(place, fetch(place.key()))
 
 pub fn keep(session: Session) {
   name = session.place.key()
+  others = stamps().filter(stamp => stamp.estuary != name)
+  if keeping.write(session, keeping.next_serial(others)) is some(text) and store(name, text) {
+    for gone in keeping.surplus(others) { _ = store(gone.estuary, none) }
+  } else {
+    // If there was no room for this game, an earlier state of it mustn't come back in its place.
+    _ = store(name, none)
+  }
+}
 
-  // If there's no room for this game, an older one mustn't come back in its place.
-  if not store(name, keeping.write(session)) { _ = store(name, none) }
+fn stamps() -> List<Stamp> {
+  Storage.keys(:local).filter_map(key => {
+    name = try key.strip_prefix(prefix)
+    keeping.stamp(name, fetch(name))
+  })
 }
 
 fn fetch(name: Str) -> Text? { Storage.get(:local, prefix + name) }

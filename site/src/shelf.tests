@@ -117,7 +117,7 @@ test "Try again clears a lost game" {
 const first_key = "stones-before-the-tide-game/estuary=1"
 const cobble = `{"throw":{"from":"sandbank","rock":"cobble","aim":{"column":1,"row":0}}}`
 
-fn kept_with(moves: [Str]) -> Text { `{"moves":[` + moves.join(",") + "]}" }
+fn kept_with(moves: [Str]) -> Text { `{"serial":1,"moves":[` + moves.join(",") + "]}" }
 
 test "a kept game that's been spoiled opens afresh, and costs no result and no other game" {
   set_time_limit(120s)
@@ -210,4 +210,58 @@ test "tabs that throw at the same moment in different estuaries each keep their 
   tabs[0].click("Restart")
   for tab in tabs { tab.reload() }
   expect tabs.map(tab => tide(tab)) == ["Tide 0", "Tide 1", "Tide 1"]
+}
+
+fn play_wild(tab: BrowserTab, seed: Int) {
+  tab.visit("/?wild={seed}")
+  for key in ["left", "enter"] { tab.press(key) }
+}
+
+// The wild estuaries, of the first 22, that open with a game in progress.
+fn kept_wilds(tab: BrowserTab) -> List<Int> {
+  var kept = List<Int>()
+  for seed in 1..=22 {
+    tab.visit("/?wild={seed}")
+    if news(tab) == welcome { kept.push(seed) }
+  }
+
+  kept
+}
+
+test "the 20 games that were played last are kept, and only opening one isn't playing it" {
+  set_time_limit(120s)
+  tab = open()
+  tab.store(:local, "stones-before-the-tide", `{"best":{"wild=2":4}}`)
+  for seed in [1, 2, 3, 3] + List.filled_by(17, at => at + 4) { play_wild(tab, seed) }
+
+  // A won game and a cleared one take no place, so there's still room for wild 1 to 20.
+  tab.visit("/?wild=1")
+  tab.press("u")
+  tab.visit("/?estuary=1")
+  call_a_win(tab)
+  play_wild(tab, 1)
+
+  tab.visit("/?wild=2")
+  tab.visit("/?wild=3")
+  tab.click("Undo")
+  for seed in [21, 22] { play_wild(tab, seed) }
+  expect kept_wilds(tab) == [1, 3] + List.filled_by(18, at => at + 5)
+  expect tab.stored(:local, "stones-before-the-tide") == `{"best":{"wild=2":4,"estuary=1":2}}`
+}
+
+test "neither a forged serial nor a shelf full of nonsense stops a game from being kept" {
+  tab = open("/?estuary=2")
+  throw_at(tab, 2, 2)
+  for seed in 1..=25 {
+    tab.store(:local, "stones-before-the-tide-game/wild={seed}", "nonsense")
+  }
+
+  tab.store(:local, first_key, "\{\"serial\":{Int.max_value()},\"moves\":[]}")
+  choose(tab, 3)
+  throw_at(tab, 4, 3)
+  tab.reload()
+  expect tide(tab) == "Tide 1"
+  choose(tab, 2)
+  expect tide(tab) == "Tide 1"
+  expect tab.stored_keys(:local).count(key => key.contains("-game/")) == 20
 }

@@ -1,17 +1,20 @@
-// What the browser keeps of a game in progress.
+// What the browser keeps of a game in progress, and which games it lets go.
 import json { Json }
 import ./level { Move }
 import ./place { Place }
 import ./session { Session }
 
-// Only the moves are kept, so nothing that's stored can put a game where the rules couldn't.
-pub data KeptGame { moves: List<Move> }
+const most_games = 20
+
+// A game is kept as its moves, so nothing that's stored can put it where the rules couldn't. The
+// one that was played last has the highest `serial`, which a clock that's put back can't upset.
+pub data KeptGame { serial: Int, moves: List<Move> }
 KeptGame is Json { is_saved = true }
 
 // The text to keep. It's none for a game that hasn't begun, or that's been won.
-pub fn write(session: Session) -> Text? {
+pub fn write(session: Session, serial: Int) -> Text? {
   if session.turns.is_empty() or session.win() is not none { return none }
-  json.encode(KeptGame { moves: session.moves() })
+  json.encode(KeptGame { serial, moves: session.moves() })
 }
 
 // The game that an estuary opens with, given the text that was kept for it.
@@ -20,3 +23,30 @@ pub fn read(place: Place, text: Str?) -> Session {
 }
 
 fn parse(text: Str?) -> KeptGame? { json.try_decode<KeptGame>(try text) }
+
+// When an estuary's kept game was last played.
+pub data Stamp { estuary: Text, serial: Int }
+
+// A game that can't be read is the first to go.
+pub fn stamp(estuary: Str, text: Str?) -> Stamp {
+  Stamp { estuary, serial: parse(text)?.serial else 0 }
+}
+
+// A forged serial that can't be topped is passed over, so that it doesn't stop the next move.
+pub fn next_serial(others: [Stamp]) -> Int {
+  claim every other in others { other.serial < result or other.serial == Int.max_value() }
+
+  others.filter_map(other => other.serial.checked_add(1)).max() else 1
+}
+
+// Those that have to go, to leave room for the game that's just been played.
+pub fn surplus(others: [Stamp]) -> List<Stamp> {
+  claim others.size - result.size + 1 == min(others.size + 1, 20)
+  claim every gone in result {
+    others.has(gone) and every other in others { result.has(other) or other.serial >= gone.serial }
+  }
+
+  var oldest = others.sorted_by(other => other.serial)
+  oldest.truncate(max(0, others.size + 1 - most_games))
+  oldest
+}
