@@ -21,6 +21,9 @@ const config = site.Config { base: "./" }
 // Nothing is saved but a game in progress, the result of a game, and the switch for the sound.
 claim never uses Storage.set except [shelf.keep, journey.record, sound.toggle]
 
+// Only a call earns a result, and not a game that comes back.
+claim never uses journey.record except [play.call_crossing]
+
 view Page() {
   var listener = shortcuts.Listener()
 

@@ -22,7 +22,9 @@ pub fn place_after(place: Place) -> Place {
   }
 }
 
-live saved = storage.slot("stones-before-the-tide", Records {})
+pub const records_key = "stones-before-the-tide"
+
+live saved = storage.slot(records_key, Records {})
 
 pub fn best(place: Place) -> Int? { @saved.value.best.get(place.key()) }
 

@@ -1,14 +1,21 @@
 // The games in progress, which the browser keeps. Each has a key of its own, so a damaged one or a
 // save in another tab can't lose the rest.
+import ./journey
 import ./rules/keeping { Stamp }
 import ./rules/place { Place }
 import ./rules/session { Session }
 
 const prefix = "stones-before-the-tide-game/"
 
-pub fn resume(place: Place) -> Session { keeping.read(place, fetch(place.key())) }
+pub fn resume(place: Place) -> Session {
+  claim never uses Storage.set
+
+  keeping.read(place, fetch(place.key()))
+}
 
 pub fn keep(session: Session) {
+  claim before Storage.set(_, key, _) { key != journey.records_key }
+
   name = session.place.key()
   others = stamps().filter(stamp => stamp.estuary != name)
   if keeping.write(session, keeping.next_serial(others)) is some(text) and store(name, text) {

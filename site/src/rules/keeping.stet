@@ -13,13 +13,27 @@ KeptGame is Json { is_saved = true }
 
 // The text to keep. It's none for a game that hasn't begun, or that's been won.
 pub fn write(session: Session, serial: Int) -> Text? {
+  claim (result is none) == (session.turns.is_empty() or session.win() is not none)
+
   if session.turns.is_empty() or session.win() is not none { return none }
   json.encode(KeptGame { serial, moves: session.moves() })
 }
 
 // The game that an estuary opens with, given the text that was kept for it.
 pub fn read(place: Place, text: Str?) -> Session {
+  claim result.place == place and not result.is_busy and result.win() is none
+  claim if parse(text) is none { result.turns.is_empty() }
+
   Session.resume(place, parse(text)?.moves else [])
+}
+
+// A game that isn't won comes back as it was left, with every move that Undo could take back.
+pub proof fn comes_back(left: Session, serial: Int) {
+  claim if write(left, serial) returns text {
+    if read(left.place, text) returns back {
+      if left.win() is none { back.turns == left.turns and back.latest == left.latest }
+    }
+  }
 }
 
 fn parse(text: Str?) -> KeptGame? { json.try_decode<KeptGame>(try text) }

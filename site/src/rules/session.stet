@@ -32,6 +32,8 @@ pub type Session {
   claim @level == @place.level()
   claim game_after(0, @turns, @latest) == @level.start()
   claim every at, turn in @turns { is_lawful(turn, game_after(at + 1, @turns, @latest)) }
+  // Making any of them again would have just the same outcome.
+  claim every at, turn in @turns { is_repeatable(turn, game_after(at + 1, @turns, @latest)) }
   claim not (@is_busy and @turns.is_empty())
 
 pub spec fn throws_in(turns: [Turn]) -> Int { turns.count(turn => turn.event is :throw(_)) }
@@ -44,6 +46,14 @@ spec fn is_lawful(turn: Turn, after: Game) -> Bool {
   match turn.event {
     :throw(told) => told.comes_true(turn.before, after)
     :crossing(crossing) => turn.before.crosses_to(after, crossing)
+  }
+}
+
+spec fn is_repeatable(turn: Turn, after: Game) -> Bool {
+  match turn.event {
+    :throw(told) => forecast.with_outcome(turn.before, told.throw) == some((told, after))
+    :crossing(crossing) =>
+      crossing == turn.before.next_crossing() and not crossing.walkers.is_empty()
   }
 }
 
@@ -62,9 +72,22 @@ pub fn Session.moves(self) -> List<Move> { @turns.map(turn => turn.move()) }
 pub fn Session.resume(place: Place, moves: [Move]) -> Session {
   claim result.place == place and not result.is_busy and result.win() is none
   claim result.turns.is_empty() or result.moves() == moves
+  claim every left: Session {
+    if left.place == place and left.moves() == moves and left.win() is none {
+      result.turns == left.turns and result.latest == left.latest
+    }
+  }
 
   var session = Session(place)
-  for move in moves {
+  for at, move in moves {
+    invariant session.place == place and not session.is_busy and session.moves() == moves[..at]
+    invariant every left: Session {
+      if left.place == place and left.moves() == moves {
+        session.turns == left.turns[..at]
+          and session.latest == game_after(at, left.turns, left.latest)
+      }
+    }
+
     is_taken = match move {
       :throw(throw) => session.throw(throw) is not none
       :call => session.call_crossing() is not none
