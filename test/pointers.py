@@ -1,10 +1,11 @@
 #!/usr/bin/env python3
-"""Aims and throws on the built site with a pen, which a test's tab doesn't have."""
+"""Aims and throws on the built site with a mouse, a finger and a pen. A test's tab has no pen."""
 import fcntl
 import functools
 import http.server
 import json
 import os
+import random
 import shutil
 import signal
 import subprocess
@@ -33,6 +34,9 @@ class Tab:
 
         # Chromium's own sandbox can't start for root, and it's shown nothing but this site.
         flags = ["--headless", "--remote-debugging-pipe", f"--user-data-dir={profile}", "--no-sandbox"]
+
+        # It says that it has a mouse, as a laptop with a touch screen does.
+        flags.append("--blink-settings=primaryHoverType=2,availableHoverTypes=2")
         self.browser = subprocess.Popen(
             [chromium, *flags], preexec_fn=hand_over_pipes, close_fds=False, stderr=subprocess.DEVNULL
         )
@@ -73,6 +77,9 @@ class Tab:
 class Game:
     def __init__(self, tab, address):
         self.tab = tab
+
+        # It goes by a blank page, so that the last game isn't taken for this one.
+        tab.send("Page.navigate", url="about:blank")
         tab.send("Page.navigate", url=f"{address}/?estuary=1")
         tab.wait_for("document.querySelector('[data-space]')")
         self.points = {space: self.middle(f"[data-space='{space[0]},{space[1]}']") for space in (NEAR, FAR)}
@@ -82,14 +89,30 @@ class Game:
         box = self.tab.run(f'document.querySelector("{selector}").getBoundingClientRect().toJSON()')
         return {"x": box["x"] + box["width"] / 2, "y": box["y"] + box["height"] / 2}
 
-    def pen(self, kind, space, **more):
-        self.tab.send("Input.dispatchMouseEvent", type=kind, pointerType="pen", **self.points[space], **more)
+    def send(self, kind, pointer, space, **more):
+        self.tab.send("Input.dispatchMouseEvent", type=kind, pointerType=pointer, **self.points[space], **more)
+
+    def hover(self, pointer, space):
+        self.send("mouseMoved", pointer, space)
+
+    def press(self, pointer, start, end):
+        if pointer == "finger":
+            self.tab.send("Input.dispatchTouchEvent", type="touchStart", touchPoints=[self.points[start]])
+            self.tab.send("Input.dispatchTouchEvent", type="touchEnd", touchPoints=[])
+            return
+
+        # It has no pressure, as a light touch may not, and it wobbles even if it stays on its space.
+        self.send("mousePressed", pointer, start, button="left", clickCount=1)
+        self.send("mouseMoved", pointer, end, button="left")
+        self.send("mouseReleased", pointer, end, button="left", clickCount=1)
 
     def touch(self, space):
         """A pen that can't hover is first heard of as it touches, and leaves as soon as it lifts."""
-        self.pen("mousePressed", space, button="left", clickCount=1, force=0.5)
-        self.pen("mouseReleased", space, button="left", clickCount=1)
-        self.pen("mouseMoved", LAND)
+        self.press("pen", space, space)
+        self.hover("pen", LAND)
+
+    def undo(self):
+        self.tab.run("document.querySelector('.orders button:nth-child(2)').click()")
 
     def view(self):
         ghost, news, can_undo = self.tab.run("""new Promise(requestAnimationFrame).then(() => [
@@ -117,6 +140,37 @@ def a_pen_that_cannot_hover_aims_first(game):
     assert game.tab.run("""document.querySelector("[data-space='8,3']").textContent""") == "+6"
 
 
+def only_a_mouse_throws_without_a_preview(game):
+    """Whatever has come before, a touch throws just when its space has the preview, and else aims.
+
+    An aim that was made by touch says so, and stays when its pointer goes. One made by hovering goes too.
+    """
+    gestures = [("hover", pointer, space, space) for pointer in ("mouse", "pen") for space in (NEAR, FAR)]
+    gestures += [("leave", pointer, LAND, LAND) for pointer in ("mouse", "pen", "pen")]
+    gestures += [("press", pointer, space, space) for pointer in ("finger", "pen") for space in (NEAR, FAR)]
+    gestures += [("press", "mouse", NEAR, NEAR), ("press", "mouse", NEAR, FAR), ("press", "pen", NEAR, FAR)]
+    aim, is_by_touch, over_picture, done = None, False, set(), []
+    for gesture in random.Random(1).choices(gestures, k=250):
+        kind, pointer, start, end = gesture
+        done.append(gesture)
+        throws = kind == "press" and start == end and (pointer == "mouse" or aim == start)
+        if kind == "press":
+            game.press(pointer, start, end)
+            aim, is_by_touch = (None, False) if throws else (end, pointer != "mouse")
+        elif kind == "hover":
+            game.hover(pointer, end)
+            aim, is_by_touch = end, is_by_touch and aim == end
+        else:
+            game.hover(pointer, LAND)
+            if pointer in over_picture and not is_by_touch:
+                aim = None
+
+        (over_picture.discard if kind == "leave" else over_picture.add)(pointer)
+        game.expect(View(aim, is_by_touch, throws), f"after {done[-3:]}")
+        if throws:
+            game.undo()
+
+
 class Site(http.server.SimpleHTTPRequestHandler):
     def log_message(self, *_):
         pass
@@ -135,8 +189,8 @@ def main():
         tab = Tab(chromium, profile)
         threading.Thread(target=server.serve_forever, daemon=True).start()
         try:
-            game = Game(tab, f"http://127.0.0.1:{server.server_port}")
-            a_pen_that_cannot_hover_aims_first(game)
+            for check in (only_a_mouse_throws_without_a_preview, a_pen_that_cannot_hover_aims_first):
+                check(Game(tab, f"http://127.0.0.1:{server.server_port}"))
         finally:
             tab.close()
 
