@@ -29,7 +29,9 @@
   text-align: center;
 }
 
+/* A device that can hover may have a touch screen or a pen as well. */
 .touch-only { display: none; }
+.touched { display: inline; }
 
 .dock {
   display: flex;

@@ -71,6 +71,9 @@ var is_aiming = false
 pub live aim: Cell? = if @is_aiming and not @is_busy { @last_aim } else { none }
 pub live outlook = forecast_aim()
 
+// An aim that was made by touch waits there for a second one, even once its pointer has gone.
+pub var is_aim_by_touch = false
+
 fn hands_in(position: Game) -> List<Hand> {
   Bank.all
     .flat_map(bank => Rock.all.map(rock => Hand { bank, rock }))
@@ -102,7 +105,9 @@ pub fn pick_next() {
   @picked = @hands[(at + 1) % @hands.size]
 }
 
-pub fn aim_at(target: Cell?) {
+pub fn aim_at(target: Cell?, by_touch: Bool = false) {
+  is_same_aim = @is_aiming and target == @last_aim
+  @is_aim_by_touch = by_touch or (is_same_aim and @is_aim_by_touch)
   @is_aiming = target is not none
   if target is some(cell) { @last_aim = cell }
 }
