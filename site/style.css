@@ -48,6 +48,11 @@ dialog > header { display: flex; align-items: center; justify-content: space-bet
   .game { grid-template-rows: auto minmax(400px, 1fr) auto auto; }
 }
 
+@media (orientation: portrait) and (max-height: 780px) {
+  .game { grid-template-rows: auto minmax(300px, 1fr) auto auto; }
+  .dock h2 { margin-bottom: 4px; font-size: 10px; }
+}
+
 @media (prefers-reduced-motion: reduce) {
   .stage * { animation: none !important; transition: none !important; }
 }

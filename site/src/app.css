@@ -6,7 +6,7 @@
 }
 
 .heading p, .heading h1 { margin: 0; }
-.heading hgroup { flex: none; display: grid; gap: 0; }
+.heading hgroup { display: grid; gap: 0; }
 .heading hgroup p { color: var(--primary-text); font: italic 600 14px/1.2 var(--font-heading); }
 .heading h1 { font: 700 26px/1.15 var(--font-heading); }
 .tip { flex: 1; max-width: 40rem; font-size: 14.5px; line-height: 1.35; }
@@ -52,11 +52,11 @@ nav button, .orders button:not(.call) { border: 1px solid var(--line); backgroun
 }
 
 /* Where the news may wrap, its height is fixed, so that the picture doesn't move under the aim. */
-@media (max-width: 1000px) {
+@media (max-width: 1000px), (orientation: portrait) {
   .news { align-content: center; height: 54px; padding: 0 10px; }
 }
 
-@media (max-width: 700px), (max-height: 520px) {
+@media (max-width: 700px), (max-height: 520px), (orientation: portrait) and (max-width: 860px) and (max-height: 1000px) {
   .heading { display: grid; grid-template-columns: 1fr auto; gap: 2px 10px; padding: 6px 12px; }
   .heading hgroup p { font-size: 12px; }
   .heading h1 { font-size: 18px; }
@@ -71,6 +71,18 @@ nav button, .orders button:not(.call) { border: 1px solid var(--line); backgroun
   .call { flex: 1; font-size: 15px; }
   nav button { padding: 0; width: 36px; }
   nav span, .orders span { position: absolute; width: 1px; height: 1px; overflow: hidden; clip-path: inset(50%); }
+}
+
+/* On a short upright phone, the tide takes the place of the game's name, and the tip has a whole row. */
+@media (orientation: portrait) and (max-height: 780px) {
+  .heading { gap: 0 10px; padding: 4px 10px; }
+  .heading hgroup p { display: none; }
+  .heading nav { grid-area: 1 / 2 / 3; }
+  .tip { grid-area: 3 / 1 / 4 / 3; max-width: none; padding-top: 2px; font-size: 12px; line-height: 1.2; }
+  .gauge { grid-area: 2 / 1; display: flex; gap: 8px; margin-left: 0; line-height: 17px; }
+  .gauge i { height: 8px; min-width: 9px; }
+
+  .dock { gap: 4px; padding: 4px 8px 6px; }
 }
 
 @media (max-width: 359px) {

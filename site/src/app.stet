@@ -97,7 +97,9 @@ view News() {
         "Space {forecast.throw.aim.column} across, row {forecast.throw.aim.row + 1}. "
       </span>
       <span>{words.before_throw(forecast)}</span>
-      <strong class="touch-only" class.touched={play.is_aim_by_touch}>" Tap it again to throw."</strong>
+      <strong class="touch-only" class.touched={play.is_aim_by_touch}>
+        " Tap it again to throw."
+      </strong>
     } else if play.news.is_empty() {
       <span>
         "Pick a rock, and aim it at the water. Each number is a height against the tide, and a ring marks a next step."

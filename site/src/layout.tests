@@ -1,6 +1,6 @@
 // What shows on an upright screen, without scrolling.
 import test_tabs { BrowserTab, css, open_blank_tab, wait }
-import ./helpers { news, pick, tide }
+import ./helpers { news, tide }
 import ./rules/grid { Column, Row, cell_at }
 import ./rules/levels
 import ./scene/camera { Camera }
@@ -58,8 +58,8 @@ test "at 360 by 640, a call, a throw and an Undo need no scrolling" {
 // Phones and tablets, and the tightest window on each side of each change in the layout.
 const upright_windows = [
   (360, 640), (375, 667), (360, 780), (360, 781), (390, 781), (412, 915), (639, 640), (700, 701),
-  (701, 702), (701, 781), (701, 900), (701, 901), (768, 1024), (900, 901), (961, 962), (1001, 1002),
-  (1241, 1242),
+  (701, 702), (701, 781), (701, 900), (701, 901), (701, 1001), (768, 1024), (861, 862), (900, 901),
+  (961, 962), (1001, 1002), (1241, 1242),
 ]
 
 fn expect_all_in_sight(tab: BrowserTab, width: Int, height: Int) {
@@ -82,7 +82,7 @@ test "on any upright screen from 360 by 640, all of every estuary shows, with le
 test "on any upright screen, the picture keeps still while a finger aims and throws" {
   set_time_limit(120s)
   tab = open_phone("/?estuary=9")
-  pick(tab, "slab")
+  tab.tap(css("[data-rock='sandbank slab']"))
   for (width, height) in upright_windows {
     tab.resize(width, height)
     picture = tab.bounding_box(css("#estuary"))

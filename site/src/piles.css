@@ -45,6 +45,11 @@
   .detail { position: absolute; width: 1px; height: 1px; overflow: hidden; clip-path: inset(50%); }
 }
 
+@media (orientation: portrait) and (max-height: 780px) {
+  .rock { height: 50px; line-height: 1.1; }
+  .rock svg { width: 20px; height: 20px; }
+}
+
 @media (orientation: landscape) and (max-height: 520px) {
   .piles { flex-direction: column; gap: 6px; }
   .rock { height: 58px; }

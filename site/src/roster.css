@@ -30,13 +30,17 @@
   .roster > div { grid-template-columns: repeat(4, auto); justify-content: center; }
 }
 
-@media (max-width: 700px), (max-height: 520px) {
+@media (max-width: 700px), (max-height: 520px), (orientation: portrait) and (max-width: 860px) and (max-height: 1000px) {
   .roster > div { grid-template-columns: repeat(4, 1fr); gap: 0; }
   .member { grid-template-columns: 26px auto; gap: 0 3px; height: 38px; padding: 0 4px 0 2px; }
   .member :global(svg) { width: 26px; height: 26px; align-self: center; }
   .who { font-size: 12px; }
   .who small span { display: none; }
   .state { font-size: 11px; }
+}
+
+@media (orientation: portrait) and (max-height: 780px) {
+  .member { height: 34px; line-height: 1.1; }
 }
 
 @media (max-width: 389px) {

@@ -20,3 +20,7 @@
 @media (orientation: portrait), (max-height: 520px) {
   .ghost-rock text, .ghost-rock rect { scale: 1.4; }
 }
+
+@media (orientation: portrait) and (max-height: 780px) {
+  .ghost-rock text, .ghost-rock rect { scale: 1.7; }
+}

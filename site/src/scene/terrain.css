@@ -24,3 +24,8 @@
 @media (orientation: portrait), (max-height: 520px) {
   .sounding { font-size: 24px; }
 }
+
+/* The picture is smaller here, and its numbers mustn't be. */
+@media (orientation: portrait) and (max-height: 780px) {
+  .sounding { font-size: 30px; }
+}
