@@ -106,6 +106,22 @@ test "a lost game comes back with its result, and can be taken back" {
   expect tide(tab) == "Tide 4" and states(tab) == ["No route", "No route", "Can cross", "Can cross"]
 }
 
+test "holding Enter on a lost game in the list doesn't go on to press Try again" {
+  tab = open()
+  lose(tab)
+  choose(tab, 2)
+  tab.click("Estuaries")
+  tab.focus(css(".atlas li:nth-child(1) a"))
+  tab.key_down("enter")
+  for _ in 0..3 {
+    wait(500ms)
+    tab.key_repeat("enter")
+  }
+
+  tab.key_up("enter")
+  expect tide(tab) == "Tide 4" and tab.is_visible("Cut off by the tide")
+}
+
 test "Try again clears a lost game" {
   tab = open()
   lose(tab)
