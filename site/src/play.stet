@@ -131,8 +131,10 @@ pub fn throw() {
 
 pub fn call_crossing() {
   crossing = @current.call_crossing() else return
-  if @current.win() is some(win) { journey.record(win) }
   begin_move(words.after_crossing(crossing.walkers, @current.latest.walkers_on(:sandbank)))
+
+  // A won game has left the shelf by now, so it can't take the room that its result needs.
+  if @current.win() is some(win) { journey.record(win) }
 }
 
 fn begin_move(report: Str) {
