@@ -22,7 +22,7 @@ pub fn write(session: Session, serial: Int) -> Text? {
 // The game that an estuary opens with, given the text that was kept for it.
 pub fn read(place: Place, text: Str?) -> Session {
   claim result.place == place and not result.is_busy and result.win() is none
-  claim if parse(text) is none { result.turns.is_empty() }
+  claim result.turns.is_empty() or (parse(text) is some(kept) and kept.moves == result.moves())
 
   Session.resume(place, parse(text)?.moves else [])
 }
