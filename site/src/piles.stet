@@ -1,7 +1,7 @@
 // The rocks that are left, as buttons to pick one by.
-import ./play { Hand }
+import ./play
 import ./rules/rocks { Rock }
-import ./rules/throwing { Bank }
+import ./rules/throwing { Bank, Hand }
 import ./scene/stones { Lump }
 import ./words
 

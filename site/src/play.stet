@@ -6,13 +6,10 @@ import ./rules/family { Walker }
 import ./rules/forecast
 import ./rules/game { Game }
 import ./rules/grid { Cell, cell_at, columns, rows }
-import ./rules/rocks { Rock }
-import ./rules/throwing { Bank, Throw }
+import ./rules/throwing { Hand, Throw, all_hands }
 import ./scene/motion { Scene }
 import ./shelf
 import ./words
-
-pub data Hand { bank: Bank, rock: Rock }
 
 var current = shelf.resume(journey.place_in_address())
 pub live place = @current.place
@@ -75,9 +72,7 @@ pub live outlook = forecast_aim()
 pub var is_aim_by_touch = false
 
 fn hands_in(position: Game) -> List<Hand> {
-  Bank.all
-    .flat_map(bank => Rock.all.map(rock => Hand { bank, rock }))
-    .filter(hand => position.obstacle(hand.bank, hand.rock) is none)
+  all_hands.filter(hand => position.obstacle(hand.bank, hand.rock) is none)
 }
 
 fn forecast_aim() -> forecast.Forecast? {

@@ -13,6 +13,10 @@ pub fn Bank.mark(self) -> Cell {
   cell_at(if self == :sandbank { 0 } else { columns - 1 }, rows / 2)
 }
 
+// A kind of rock, from one bank's pile.
+pub data Hand { bank: Bank, rock: Rock }
+pub const all_hands = Bank.all.flat_map(bank => Rock.all.map(rock => Hand { bank, rock }))
+
 pub data Throw { from: Bank, rock: Rock, aim: Cell }
 pub data Flight { lands: Cell, rests: Cell }
 
