@@ -10,8 +10,11 @@ import ./throwing { Hand, Throw, all_hands }
 // one is what a slab lands on, or runs into.
 pub data Approach { aim: Cell, over: Spaces, stop: Spaces }
 
+pub fn Approach.is_clear_of(self, stones: Spaces) -> Bool { not @over.meets(stones) }
+pub fn Approach.is_stopped_by(self, stones: Spaces) -> Bool { @stop.minus(stones).is_empty() }
+
 pub fn Approach.works_among(self, stones: Spaces) -> Bool {
-  not @over.meets(stones) and @stop.minus(stones).is_empty()
+  @is_clear_of(stones) and @is_stopped_by(stones)
 }
 
 // Every way that this rock can come to rest in this space. The nearest aim comes first.

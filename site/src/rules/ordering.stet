@@ -84,14 +84,8 @@ fn finish(
       (hand, cell) = (placing.hand, placing.cell)
       way = approaches(hand, cell).first_where(approach => approach.works_among(stones))
         else continue
-      rest = finish(
-        survey,
-        plan,
-        made | (1 << at),
-        stones.plus(Spaces.just(cell)),
-        party,
-        edit tried,
-      ) else continue
+      more = stones.plus(Spaces.just(cell))
+      rest = finish(survey, plan, made | (1 << at), more, party, edit tried) else continue
       return [Move.throw(Throw { from: hand.bank, rock: hand.rock, aim: way.aim })] + rest
     }
   }
