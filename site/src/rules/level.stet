@@ -8,6 +8,8 @@ import ./throwing { Throw }
 
 pub type Move = throw(Throw) | call
 
+pub fn count_throws(moves: [Move]) -> Int { moves.count(move => move is :throw(_)) }
+
 pub fn near(rock: Rock, column: Column, row: Row) -> Move {
   :throw(Throw { from: :sandbank, rock, aim: cell_at(column, row) })
 }
@@ -35,7 +37,7 @@ pub fn Level.start(self) -> Game {
 }
 
 // The number of throws to match or beat.
-pub fn Level.par(self) -> Int { @solution.count(move => move is :throw(_)) }
+pub fn Level.par(self) -> Int { count_throws(@solution) }
 
 // The spaces where the solution's rocks come to rest.
 pub fn Level.hint(self) -> List<Cell> {
@@ -47,8 +49,15 @@ pub fn Level.hint(self) -> List<Cell> {
 pub fn Level.solved(self) -> Game? {
   claim if result is some(game) { game.estuary.tide == @par() }
 
-  var game = @start()
-  for move in @solution {
+  played_out(@start(), @solution)
+}
+
+// The game after these moves and a last call. It's none if the rules refuse one of the throws.
+pub fn played_out(start: Game, moves: [Move]) -> Game? {
+  claim if result is some(game) { game.estuary.tide == start.estuary.tide + count_throws(moves) }
+
+  var game = copy start
+  for move in moves {
     match move {
       :throw(throw) => _ = game.throw(throw) catch _ { return none }
       :call => _ = game.call_crossing()
