@@ -5,6 +5,7 @@ import widgets/shortcuts
 import ./atlas { Atlas }
 import ./ending { Ending }
 import ./help { Help }
+import ./hint
 import ./journey
 import ./keys
 import ./piles { Piles }
@@ -87,7 +88,9 @@ view TideGauge(tide: Int, high_water: Int, par: Int) {
 
 view News() {
   <p class="news" role="status">
-    if play.scene is some(scene) {
+    if hint.news is some(sentence) {
+      <span>{sentence}</span>
+    } else if play.scene is some(scene) {
       match scene.event {
         :throw(_) => <span>"Heave!"</span>
         :crossing(crossing) => <span>{words.during_crossing(crossing.walkers)}</span>
@@ -121,7 +124,12 @@ view Orders() {
     <button disabled={not play.can_undo} on.click={play.start_over()}>
       <Icon name={icons.rotate_ccw}/><span>"Restart"</span>
     </button>
-    <button aria-pressed={play.shows_hint} on.click={play.toggle_hint()}>
+    <button
+      class="hint"
+      aria-pressed={hint.is_on}
+      disabled={not hint.can_ask}
+      on.click={hint.press()}
+    >
       <Icon name={icons.flag}/><span>"Hint"</span>
     </button>
   </div>

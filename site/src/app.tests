@@ -1,7 +1,6 @@
 import test_tabs { BrowserTab, css, open_blank_tab, open_tab, role, wait }
 import ./helpers { aim_at, call_crossing, height_at, news, open, play_solution, throw_at, tide }
 import ./rules/levels
-import ./rules/place { Place }
 
 with test_tabs
 
@@ -37,41 +36,6 @@ test "Undo takes back one throw with its mark, and Restart takes back all" {
   expect height_at(tab, 4, 3) == "+6" and tide(tab) == "Tide 1"
   tab.click("Restart")
   expect height_at(tab, 4, 3) == "−2" and tab.is_disabled("Undo")
-}
-
-test "the hint flags where the rocks stop, and isn't carried to the next estuary" {
-  tab = open("/?estuary=3")
-  tab.click("Hint")
-  expect tab.count(css(".flag")) == 4 and tab.texts(css("[data-flag='10,5']")) == ["1"]
-  tab.click("Estuaries")
-  tab.click(css(".atlas li:nth-child(4) a"))
-  expect tab.count(css(".flag")) == 0
-  tab.press("h")
-  expect tab.texts(css(".flag")) == ["1", "2"]
-}
-
-test "the hint doesn't promise par to someone who has already gone over it" {
-  tab = open()
-  for _ in 0..3 { throw_at(tab, 1, 0) }
-  tab.click("Hint")
-  expect news(tab)
-    == "From a fresh start, rocks that come to rest at the flags can get everyone across in par."
-}
-
-type Opening = no_move | wasted_throw | early_call
-
-test "doing as the hint says wins in par, whatever had been done before" {
-  set_time_limit(120s)
-  (place, opening) = (each(Place.charted(1), :charted(8), :wild(42)), each(Opening.all))
-  tab = open("/?{place.key()}")
-  if opening == :wasted_throw { throw_at(tab, 1, 0) }
-  if opening == :early_call { tab.press("c") }
-  wait(8s)
-  tab.click("Hint")
-  if news(tab).contains("fresh start") and tab.is_enabled("Undo") { tab.click("Restart") }
-
-  play_solution(tab, place.level())
-  expect tab.is_visible(role(:img, "3 of 3 stars"))
 }
 
 test "R goes round the rocks, and the preview follows the one in hand" {

@@ -78,3 +78,19 @@ pub fn play_solution(tab: BrowserTab, level: Level) {
 
   call_crossing(tab)
 }
+
+// Presses Hint, and gives the news once there's been time to think.
+pub fn ask(tab: BrowserTab) -> Text {
+  tab.click("Hint")
+  wait(50ms)
+  news(tab)
+}
+
+// What the list of estuaries says of a charted one, and its stars.
+pub fn listed(tab: BrowserTab, number: Int) -> (Text, Int) {
+  tab.click("Estuaries")
+  entry = ".atlas li:nth-child({number})"
+  found = (tab.texts(css("{entry} small")).join(""), tab.count(css("{entry} .earned")))
+  tab.click("Close")
+  found
+}

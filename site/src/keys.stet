@@ -1,5 +1,6 @@
 // The keyboard's shortcuts.
 import widgets/shortcuts { Command }
+import ./hint
 import ./play
 import ./stage
 
@@ -25,6 +26,6 @@ pub fn obey(key: Key) {
     :next_rock => play.pick_next()
     :call => play.call_crossing()
     :take_back => play.take_back()
-    :hint => play.toggle_hint()
+    :hint => hint.press()
   }
 }

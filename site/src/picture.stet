@@ -9,7 +9,7 @@ import ./scene/effects { Ripples, Thrown }
 import ./scene/scenery { Ferry, Gulls, Scenery, TidePost }
 import ./scene/stones { Stack, stone_cells }
 import ./scene/terrain { Soundings, Terrain }
-import ./scene/trails { Flags, NextSteps, Trails }
+import ./scene/trails { NextSteps, Trails }
 
 live estuary = play.game.estuary
 
@@ -18,7 +18,6 @@ pub view Picture(camera: Camera) {
   if play.outcome == :undecided and not play.is_busy { <Advice camera={camera}/> }
   <Trails crossing={play.prospect} estuary={@estuary} camera={camera}/>
   <Footholds camera={camera}/>
-  if play.shows_hint { <Flags cells={play.level.hint()} camera={camera}/> }
   for bank in Bank.all { <Heap game={play.game} bank={bank} camera={camera}/> }
   <Action camera={camera}/>
   if play.outcome == :stranded { <Ferry camera={camera}/> }

@@ -1,5 +1,6 @@
 // The game that's being played, and everything that the player can do to it.
 import router
+import ./hint
 import ./journey
 import ./playback
 import ./rules/family { Walker }
@@ -11,7 +12,7 @@ import ./scene/motion { Scene }
 import ./shelf
 import ./words
 
-var current = shelf.resume(journey.place_in_address())
+pub var current = shelf.resume(journey.place_in_address())
 pub live place = @current.place
 pub live level = @current.level
 pub live game = @current.shown()
@@ -42,8 +43,6 @@ pub live followed: Walker? = if @chosen is some(walker) and @stuck.has(walker) {
 } else {
   @stuck.first()
 }
-
-pub var shows_hint = false
 
 // What happened last.
 pub var news = greeting()
@@ -78,16 +77,6 @@ fn hands_in(position: Game) -> List<Hand> {
 fn forecast_aim() -> forecast.Forecast? {
   hand = try @in_hand
   forecast.of(@game, Throw { from: hand.bank, rock: hand.rock, aim: try @aim })
-}
-
-pub fn toggle_hint() {
-  @shows_hint = not @shows_hint
-  @is_aiming = false
-  @news = if @shows_hint {
-    "From a fresh start, rocks that come to rest at the flags can get everyone across in par."
-  } else {
-    ""
-  }
 }
 
 pub fn follow(walker: Walker) { @chosen = walker }
@@ -134,6 +123,7 @@ pub fn call_crossing() {
 
 fn begin_move(report: Str) {
   playback.show(@scene else panic("no move has been made"))
+  hint.hide()
   @news = report
   @is_aiming = false
   shelf.keep(@current)
@@ -144,6 +134,7 @@ pub fn finish_move() { @current.finish_move() }
 pub fn take_back() {
   playback.stop()
   if not @current.take_back() { return }
+  hint.hide()
   @news = "That's been taken back."
   shelf.keep(@current)
 }
@@ -157,6 +148,7 @@ pub fn start_over() {
 // Drops all that belonged to the game that was showing before.
 fn set_out() {
   playback.stop()
+  hint.hide()
   @picked = none
   @chosen = none
   @is_aiming = false
@@ -169,7 +161,6 @@ task follow_address {
   wanted = journey.place_in_address()
   if wanted != @place {
     @current = shelf.resume(wanted)
-    @shows_hint = false
     set_out()
   }
 

@@ -2,6 +2,8 @@
 import ./rules/family { Walker }
 import ./rules/forecast { Forecast }
 import ./rules/game { Refusal }
+import ./rules/level { count_throws }
+import ./rules/standing { Standing }
 
 // Such as "Pip, Gran and Mom".
 pub fn names(walkers: [Walker]) -> Text {
@@ -45,6 +47,14 @@ fn against_water(clearance: Int) -> Text {
 
 fn about(walkers: [Walker], news: Str) -> Text {
   if walkers.is_empty() { "" } else { " {names(walkers)} {news}." }
+}
+
+pub fn how_it_stands(answer: Standing) -> Text {
+  match answer {
+    :winnable(way) if way.is_empty() => "Everyone left can cross. Call the crossing."
+    :winnable(way) => "This can be won in {count_throws(way).with_noun("more throw", "more throws")}."
+    :lost(undos) => "This can't be won now. Go back {undos.with_noun("move", "moves")}."
+  }
 }
 
 pub fn score(throws: Int, par: Int, best: Int) -> Text {

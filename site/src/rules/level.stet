@@ -39,12 +39,6 @@ pub fn Level.start(self) -> Game {
 // The number of throws to match or beat.
 pub fn Level.par(self) -> Int { count_throws(@solution) }
 
-// The spaces where the solution's rocks come to rest.
-pub fn Level.hint(self) -> List<Cell> {
-  game = @solved() else panic("a level's solution keeps the rules")
-  game.estuary.stones[@estuary.stones.size..].map(stone => stone.cell)
-}
-
 // The game as it ends when the solution is played. It's none if the rules refuse one of its throws.
 pub fn Level.solved(self) -> Game? {
   claim if result is some(game) { game.estuary.tide == @par() }

@@ -14,9 +14,10 @@ expect not level(12).start().next_crossing().walkers.has(:pip)
 
 // Changes with the height of any space, or with any rock, and is the same on every run.
 fn fingerprint(made: Level) -> Int {
+  solved = made.solved() else panic("a level's solution keeps the rules")
   numbers = all_cells().map(cell => made.estuary.top(cell))
     + (made.sandbank_pile + made.shore_pile).map(rock => rock.height)
-    + made.hint().map(cell => cell.index())
+    + solved.estuary.stones[made.estuary.stones.size..].map(stone => stone.cell.index())
   var sum = 0
   for number in numbers { sum = (sum * 31 + number).floor_mod(1_000_003) }
   sum

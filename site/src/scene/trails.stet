@@ -42,19 +42,3 @@ pub view NextSteps(walker: Walker, estuary: Estuary, camera: Camera) {
     />
   }
 }
-
-// Each flag says how many rocks belong in its space.
-pub view Flags(cells: [Cell], camera: Camera) {
-  for cell in Set.of(cells) key cell.index() {
-    <g
-      class="flag"
-      data-flag="{cell.column},{cell.row}"
-      transform="translate({camera.middle(cell).svg()})"
-    >
-      <ellipse class="footing" rx="24" ry="14"/>
-      <path class="pole" d="M24 0V-46"/>
-      <path class="pennant" d="M24-46L58-34L24-22Z"/>
-      <text x="34" y="-29">{cells.count(other => other == cell)}</text>
-    </g>
-  }
-}

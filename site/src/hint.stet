@@ -1,0 +1,64 @@
+// The hint that's been asked for. It's worked out in a worker, so that play goes on meanwhile.
+import worker
+import ./play
+import ./rules/standing { Standing }
+import ./rules/throwing { Throw }
+import ./words
+
+const patience = 5s
+
+type State = hidden | thinking | unsure | told(Standing)
+
+var state = State.hidden
+pub live is_on = @state != :hidden
+pub live can_ask = play.current.win() is none
+
+// The hint has the news until the player aims at something new.
+var aim_when_told: Throw? = none
+live is_overtaken = play.outlook is some(forecast) and forecast.throw != @aim_when_told
+pub live news: Text? = if @is_overtaken { none } else { sentence() }
+
+fn sentence() -> Text? {
+  match @state {
+    :hidden => none
+    :thinking => "Thinking…"
+    :unsure => "I can't tell from here."
+    :told(answer) => words.how_it_stands(answer)
+  }
+}
+
+pub fn press() {
+  if not @can_ask { return }
+  play.aim_at(none)
+  if @is_on { hide() } else { think() }
+}
+
+// Whatever changes the game calls this, so an answer never outlives the game that it's about.
+pub fn hide() {
+  think.stop()
+  say(:hidden)
+}
+
+tested claim (@state == :thinking) == think.running
+
+action think() {
+  restart if running
+
+  say(:thinking)
+  session = copy play.current
+  found = await race(
+    () => await worker.run(() => standing.of(session)),
+    () => {
+      await sleep(patience)
+      none
+    },
+  )
+
+  answer = found else return say(:unsure)
+  say(:told(answer))
+}
+
+fn say(take next: State) {
+  @state = next
+  @aim_when_told = play.outlook?.throw
+}
