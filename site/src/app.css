@@ -19,10 +19,12 @@
 
 .heading nav { display: flex; gap: 6px; }
 
+.bulletin { display: flex; align-items: center; justify-content: center; background: var(--ink); }
+.bulletin button { flex: none; height: 28px; min-height: 0; margin-right: 8px; padding: 0 10px; }
+
 .news {
   margin: 0;
   padding: 8px 16px;
-  background: var(--ink);
   color: var(--paper);
   font-size: 15px;
   line-height: 1.3;
@@ -43,7 +45,7 @@
 }
 
 .orders { display: grid; grid-template-columns: repeat(3, auto); gap: 6px; }
-nav button, .orders button:not(.call) { border: 1px solid var(--line); background: #fffdf7; }
+nav button, .bulletin button, .orders button:not(.call) { border: 1px solid var(--line); background: #fffdf7; }
 .orders button[aria-pressed="true"] { border-color: var(--ink); background: #ffe9a8; }
 .call { grid-column: 1 / -1; height: 56px; font-size: 16px; font-weight: 700; }
 
@@ -54,6 +56,7 @@ nav button, .orders button:not(.call) { border: 1px solid var(--line); backgroun
 /* Where the news may wrap, its height is fixed, so that the picture doesn't move under the aim. */
 @media (max-width: 1000px), (orientation: portrait) {
   .news { align-content: center; height: 54px; padding: 0 10px; }
+  .bulletin button { height: 40px; }
 }
 
 @media (max-width: 700px), (max-height: 520px), (orientation: portrait) and (max-width: 860px) and (max-height: 1000px) {
@@ -65,6 +68,10 @@ nav button, .orders button:not(.call) { border: 1px solid var(--line); backgroun
   .gauge { font-size: 12px; }
 
   .news { font-size: 13px; line-height: 1.25; }
+
+  /* Beside Go back, a preview's news may need four lines. */
+  .news:has(.sr-only):not(:last-child) { font-size: 11px; line-height: 1.15; }
+
   .dock { gap: 8px; padding: 8px 8px 10px; }
   .orders { display: flex; flex-basis: 100%; }
   .orders button { height: 42px; }

@@ -35,7 +35,13 @@ view Page() {
     <title>"{play.level.title} · Stones Before the Tide"</title>
     <Heading/>
     <div class="stage"><Stage/><Ending/></div>
-    <News/>
+    <div class="bulletin">
+      <News/>
+      // Once the game is over, its card has this button.
+      if hint.offers_go_back and play.outcome == :undecided {
+        <button on.click={hint.go_back()}>"Go back"</button>
+      }
+    </div>
     <div class="dock">
       <Roster/>
       <Piles/>

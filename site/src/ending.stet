@@ -5,6 +5,7 @@ import ./play
 import ./rules/records
 import ./stars { Stars }
 import ./words
+import ./hint
 
 pub view Ending() {
   match play.outcome {
@@ -52,6 +53,7 @@ view Stranded() {
     </p>
     <footer>
       <button on.click={play.take_back()}>"Take that back"</button>
+      <button on.click={hint.go_back()}>"Go back"</button>
       <button class="primary" autofocus on.click={play.start_over()}>"Try again"</button>
     </footer>
   </Card>

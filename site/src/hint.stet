@@ -11,6 +11,7 @@ type State = hidden | thinking | unsure | told(Standing)
 
 var state = State.hidden
 pub live is_on = @state != :hidden
+pub live offers_go_back = @state is :told(:lost(_))
 pub live can_ask = play.current.win() is none
 
 // The hint has the news until the player aims at something new.
@@ -33,6 +34,15 @@ pub fn press() {
   if @is_on { hide() } else { think() }
 }
 
+// A lost game's card offers this before any hint has said how far.
+pub fn go_back() {
+  if copy @state is :told(:lost(undos)) {
+    play.take_back(moves: undos)
+  } else {
+    think(to_go_back: true)
+  }
+}
+
 // Whatever changes the game calls this, so an answer never outlives the game that it's about.
 pub fn hide() {
   think.stop()
@@ -41,7 +51,7 @@ pub fn hide() {
 
 tested claim (@state == :thinking) == think.running
 
-action think() {
+action think(to_go_back: Bool = false) {
   restart if running
 
   say(:thinking)
@@ -55,7 +65,11 @@ action think() {
   )
 
   answer = found else return say(:unsure)
-  say(:told(answer))
+  if to_go_back and answer is :lost(undos) {
+    play.take_back(moves: undos)
+  } else {
+    say(:told(answer))
+  }
 }
 
 fn say(take next: State) {

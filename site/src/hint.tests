@@ -1,5 +1,7 @@
 import test_tabs { css, role, wait }
-import ./helpers { aim_at, ask, call_crossing, choose, listed, news, open, throw_at, tide }
+import ./helpers {
+  aim_at, ask, call_crossing, choose, height_at, listed, news, open, throw_at, tide,
+}
 
 with test_tabs
 
@@ -64,4 +66,50 @@ test "an answer doesn't disturb an aim, and a new aim takes the news back" {
   expect tab.texts(css(".ghost-rock text")) == ["+6"]
   tab.press("right")
   expect news(tab).starts_with("The cobble will stand 7 marks")
+}
+
+test "Go back does what its Undos would, and that's what is kept" {
+  tab = open("/?estuary=2")
+  throw_at(tab, 2, 2)
+  throw_at(tab, 3, 5)
+  throw_at(tab, 6, 2)
+  expect not tab.is_visible("Go back")
+  expect ask(tab) == "This can't be won now. Go back 2 moves."
+  aim_at(tab, 5, 5)
+  tab.click("Go back")
+  expect tide(tab) == "Tide 1" and not tab.is_visible("Go back")
+  tab.reload()
+  expect tide(tab) == "Tide 1" and height_at(tab, 2, 2) == "+5"
+  expect ask(tab) == "This can be won in 3 more throws." and not tab.is_visible("Go back")
+}
+
+test "a second press in a lost game hides the hint, and its button" {
+  tab = open("/?estuary=8")
+  call_crossing(tab)
+  expect ask(tab) == "This can't be won now. Go back 1 move." and tab.is_visible("Go back")
+  expect ask(tab).ends_with("stayed behind.") and not tab.is_visible("Go back")
+}
+
+test "a family that's cut off can go back, whether or not a hint has said how far" {
+  tab = open()
+  for _ in 0..4 { throw_at(tab, 1, 0) }
+  call_crossing(tab)
+  expect tab.is_visible("Cut off by the tide") and not tab.screen().contains("moves")
+  if each(false, true) { expect ask(tab) == "This can't be won now. Go back 3 moves." }
+  tab.click("Go back")
+  wait(50ms)
+  expect tide(tab) == "Tide 2" and news(tab) == "That's been taken back."
+  expect tab.texts(css(".rock .left")) == ["×2"] and tab.count(css(".member .ashore")) == 0
+  expect ask(tab) == "This can be won in 2 more throws."
+}
+
+test "an Undo cancels a Go back that's still being worked out" {
+  tab = open()
+  for _ in 0..4 { throw_at(tab, 1, 0) }
+  call_crossing(tab)
+  tab.click("Go back")
+  expect news(tab) == "Thinking…"
+  tab.press("u")
+  wait(1s)
+  expect tide(tab) == "Tide 4"
 }

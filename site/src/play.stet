@@ -131,9 +131,10 @@ fn begin_move(report: Str) {
 
 pub fn finish_move() { @current.finish_move() }
 
-pub fn take_back() {
+pub fn take_back(moves: Int = 1) {
   playback.stop()
-  if not @current.take_back() { return }
+  if not @can_undo { return }
+  for _ in 0..moves { _ = @current.take_back() }
   hint.hide()
   @news = "That's been taken back."
   shelf.keep(@current)
