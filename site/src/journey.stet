@@ -27,11 +27,9 @@ pub const records_key = "stones-before-the-tide"
 live saved = storage.slot(records_key, Records {})
 
 pub fn best(place: Place) -> Int? { @saved.value.best.get(place.key()) }
+pub fn has_crossed(place: Place) -> Bool { @saved.value.has_crossed(place.key()) }
 
-pub fn record(win: Win) {
-  name = win.place.key()
-  @saved.change(it => it.add(name, win.throws))
-}
+pub fn record(win: Win) { @saved.change(it => it.add(win)) }
 
 // An address that names no estuary leads to the first one that hasn't been crossed, or to
 // today's if they all have.
@@ -45,7 +43,7 @@ pub fn place_in_address() -> Place {
   }
 
   for number in 1..=levels.all.size {
-    if best(:charted(number)) is none { return :charted(number) }
+    if not has_crossed(:charted(number)) { return :charted(number) }
   }
 
   todays_place()

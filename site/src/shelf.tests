@@ -262,7 +262,8 @@ test "the 20 games that were played last are kept, and only opening one isn't pl
   tab.click("Undo")
   for seed in [21, 22] { play_wild(tab, seed) }
   expect kept_wilds(tab) == [1, 3] + List.filled_by(18, at => at + 5)
-  expect tab.stored(:local, "stones-before-the-tide") == `{"best":{"wild=2":4,"estuary=1":2}}`
+  expect tab.stored(:local, "stones-before-the-tide")
+    == `{"best":{"wild=2":4,"estuary=1":2},"helped":[]}`
 }
 
 test "neither a forged serial nor a shelf full of nonsense stops a game from being kept" {

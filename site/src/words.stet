@@ -52,7 +52,8 @@ fn about(walkers: [Walker], news: Str) -> Text {
 pub fn how_it_stands(answer: Standing) -> Text {
   match answer {
     :winnable(way) if way.is_empty() => "Everyone left can cross. Call the crossing."
-    :winnable(way) => "This can be won in {count_throws(way).with_noun("more throw", "more throws")}."
+    :winnable(way) =>
+      "This can be won in {count_throws(way).with_noun("more throw", "more throws")}."
     :lost(undos) => "This can't be won now. Go back {undos.with_noun("move", "moves")}."
   }
 }

@@ -8,7 +8,7 @@ const most_games = 20
 
 // A game is kept as its moves, so nothing that's stored can put it where the rules couldn't. The
 // one that was played last has the highest `serial`, which a clock that's put back can't upset.
-pub data KeptGame { serial: Int, moves: List<Move> }
+pub data KeptGame { serial: Int, moves: List<Move>, is_helped: Bool = false }
 KeptGame is Json { is_saved = true }
 
 // The text to keep. It's none for a game that hasn't begun, or that's been won.
@@ -16,15 +16,19 @@ pub fn write(session: Session, serial: Int) -> Text? {
   claim (result is none) == (session.turns.is_empty() or session.win() is not none)
 
   if session.turns.is_empty() or session.win() is not none { return none }
-  json.encode(KeptGame { serial, moves: session.moves() })
+  json.encode(KeptGame { serial, moves: session.moves(), is_helped: session.is_helped })
 }
 
 // The game that an estuary opens with, given the text that was kept for it.
 pub fn read(place: Place, text: Str?) -> Session {
   claim result.place == place and not result.is_busy and result.win() is none
   claim result.turns.is_empty() or (parse(text) is some(kept) and kept.moves == result.moves())
+  claim result.is_helped == (not result.turns.is_empty() and parse(text)?.is_helped == true)
 
-  Session.resume(place, parse(text)?.moves else [])
+  kept = parse(text) else return Session(place)
+  var session = Session.resume(place, kept.moves)
+  if kept.is_helped and not session.turns.is_empty() { session.accept_help() }
+  session
 }
 
 // A game that isn't won comes back as it was left, with every move that Undo could take back.
@@ -32,6 +36,15 @@ pub proof fn comes_back(left: Session, serial: Int) {
   claim if write(left, serial) returns text {
     if read(left.place, text) returns back {
       if left.win() is none { back.turns == left.turns and back.latest == left.latest }
+    }
+  }
+}
+
+// A reload neither washes the help out of a kept game, nor adds any.
+pub proof fn comes_back_as_helped(left: Session, serial: Int) {
+  claim if write(left, serial) returns text {
+    if read(left.place, text) returns back {
+      if text is not none { back.is_helped == left.is_helped }
     }
   }
 }

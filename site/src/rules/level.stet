@@ -48,7 +48,9 @@ pub fn Level.solved(self) -> Game? {
 
 // The game after these moves and a last call. It's none if the rules refuse one of the throws.
 pub fn played_out(start: Game, moves: [Move]) -> Game? {
-  claim if result is some(game) { game.estuary.tide == start.estuary.tide + count_throws(moves) }
+  claim if result is some(game) {
+    game.estuary.tide == start.estuary.tide + count_throws(moves)
+  }
 
   var game = copy start
   for move in moves {

@@ -24,6 +24,7 @@ pub type Session {
   pub readonly turns: List<Turn>,
   pub readonly latest: Game,
   pub readonly is_busy: Bool,
+  pub readonly is_helped: Bool,
 }
   // The tide is at one mark for each throw that stands, and so is any that Undo could bring back.
   claim @latest.estuary.tide == throws_in(@turns)
@@ -58,10 +59,10 @@ spec fn is_repeatable(turn: Turn, after: Game) -> Bool {
 }
 
 pub fn Session.new(place: Place) -> Session {
-  claim result.place == place and result.turns.is_empty()
+  claim result.place == place and result.turns.is_empty() and not result.is_helped
 
   level = place.level()
-  Session { place, latest: level.start(), level, turns: [], is_busy: false }
+  Session { place, latest: level.start(), level, turns: [], is_busy: false, is_helped: false }
 }
 
 // The moves that stand, which are all that's needed to bring this game back.
@@ -72,6 +73,7 @@ pub fn Session.moves(self) -> List<Move> { @turns.map(turn => turn.move()) }
 pub fn Session.resume(place: Place, moves: [Move]) -> Session {
   claim result.place == place and not result.is_busy and result.win() is none
   claim result.turns.is_empty() or result.moves() == moves
+  claim not result.is_helped
   claim every left: Session {
     if left.place == place and left.moves() == moves and left.win() is none {
       result.turns == left.turns and result.latest == left.latest
@@ -81,6 +83,7 @@ pub fn Session.resume(place: Place, moves: [Move]) -> Session {
   var session = Session(place)
   for at, move in moves {
     invariant session.place == place and not session.is_busy and session.moves() == moves[..at]
+    invariant not session.is_helped
     invariant every left: Session {
       if left.place == place and left.moves() == moves {
         session.turns == left.turns[..at]
@@ -149,6 +152,7 @@ pub fn Session.call_crossing(edit self) -> Crossing? {
 pub spec fn Session.follows(self, earlier: Session, event: Event) -> Bool {
   @place == earlier.place
     and @is_busy
+    and @is_helped == earlier.is_helped
     and @turns == earlier.turns + [Turn { before: earlier.latest, event }]
 }
 
@@ -158,10 +162,17 @@ pub fn Session.finish_move(edit self) {
   @is_busy = false
 }
 
+// A move has been shown. Only a fresh start forgets that.
+pub fn Session.accept_help(edit self) {
+  claim identical(self, Session { ..old self, is_helped: true })
+
+  @is_helped = true
+}
+
 // Takes back the last move, even in the middle of it. It's false if there was none.
 pub fn Session.take_back(edit self) -> Bool {
   claim result == not (old @turns).is_empty()
-  claim @place == old @place and not @is_busy
+  claim @place == old @place and not @is_busy and @is_helped == old @is_helped
   claim if result {
     @turns == (old @turns)[..old @turns.size - 1] and @latest == (old @turns)[@turns.size].before
   } else {
@@ -175,20 +186,22 @@ pub fn Session.take_back(edit self) -> Bool {
 }
 
 pub fn Session.restart(edit self) {
-  claim @place == old @place and @turns.is_empty()
+  claim @place == old @place and @turns.is_empty() and not @is_helped
 
   @turns.clear()
   @latest = @level.start()
   @is_busy = false
+  @is_helped = false
 }
 
 // Only `Session.win` can make one, so no result is recorded for a game that hasn't been won.
-pub type Win { pub readonly place: Place, pub readonly throws: Int }
+pub type Win { pub readonly place: Place, pub readonly throws: Int, pub readonly is_helped: Bool }
 
 pub fn Session.win(self) -> Win? {
   claim (result is not none) == every walker: Walker { @latest.bank_of(walker) == :shore }
   claim if result is some(win) { win.place == @place and win.throws == throws_in(@turns) }
+  claim if result is some(win) { win.is_helped == @is_helped }
 
   if not @latest.walkers_on(:sandbank).is_empty() { return none }
-  Win { place: @place, throws: @latest.estuary.tide }
+  Win { place: @place, throws: @latest.estuary.tide, is_helped: @is_helped }
 }

@@ -60,3 +60,12 @@ test "moves that the rules refuse, or that win, bring back a fresh game" {
     expect Session.resume(:charted(1), moves) == Session(:charted(1))
   }
 }
+
+test "help outlasts a move and an Undo, but not a restart" {
+  var session = Session(:charted(1))
+  session.accept_help()
+  _ = session.throw(cobble_at(4))
+  expect session.take_back() and session.is_helped
+  session.restart()
+  expect session == Session(:charted(1))
+}
