@@ -46,8 +46,12 @@
 
 .orders { display: grid; grid-template-columns: repeat(3, auto); gap: 6px; }
 nav button, .bulletin button, .orders button:not(.call) { border: 1px solid var(--line); background: #fffdf7; }
-.orders button[aria-pressed="true"] { border-color: var(--ink); background: #ffe9a8; }
+.orders button[aria-pressed="true"], .orders button.offer { border-color: var(--ink); background: #ffe9a8; }
 .call { grid-column: 1 / -1; height: 56px; font-size: 16px; font-weight: 700; }
+
+/* Its two labels take the same room, so that nothing moves between one press and the next. */
+.hint { flex: none; width: 92px; padding: 0; }
+.offer { font-size: 12px; line-height: 1.1; white-space: normal; }
 
 @media (hover: none) {
   .touch-only { display: inline; }
@@ -76,6 +80,7 @@ nav button, .bulletin button, .orders button:not(.call) { border: 1px solid var(
   .orders { display: flex; flex-basis: 100%; }
   .orders button { height: 42px; }
   .call { flex: 1; font-size: 15px; }
+  .hint { width: 54px; }
   nav button { padding: 0; width: 36px; }
   nav span, .orders span { position: absolute; width: 1px; height: 1px; overflow: hidden; clip-path: inset(50%); }
 }
@@ -100,7 +105,8 @@ nav button, .bulletin button, .orders button:not(.call) { border: 1px solid var(
 @media (orientation: landscape) and (max-height: 520px) {
   .game { grid-template: auto minmax(180px, 1fr) auto / minmax(0, 1fr) 236px; }
   .dock { grid-area: 1 / 2 / 4; align-content: center; gap: 6px; }
-  .orders { display: grid; }
+  .orders { display: grid; grid-template-columns: repeat(3, 1fr); }
+  .hint { width: auto; }
   .orders button { height: 36px; }
 }
 

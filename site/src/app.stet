@@ -20,7 +20,7 @@ import ./words
 const config = site.Config { base: "./" }
 
 // Nothing is saved but a game in progress, the result of a game, and the switch for the sound.
-claim never uses Storage.set except [shelf.keep, journey.record, sound.toggle]
+claim never uses Storage.set except [shelf.keep, shelf.amend, journey.record, sound.toggle]
 
 // Only a call earns a result, and not a game that comes back.
 claim never uses journey.record except [play.call_crossing]
@@ -30,7 +30,9 @@ view Page() {
 
   <main
     class="game light"
-    on.keydown={if @listener.press(event, keys.commands) is some(key) { keys.obey(key) }}
+    on.keydown={
+      if @listener.press(event, keys.commands) is some(key) { keys.obey(key, event.repeat) }
+    }
   >
     <title>"{play.level.title} · Stones Before the Tide"</title>
     <Heading/>
@@ -96,15 +98,16 @@ view News() {
   <p class="news" role="status">
     if hint.news is some(sentence) {
       <span>{sentence}</span>
+      if hint.flagged is not none and hint.flagged == play.aim {
+        <strong class="touch-only">" Tap it to throw."</strong>
+      }
     } else if play.scene is some(scene) {
       match scene.event {
         :throw(_) => <span>"Heave!"</span>
         :crossing(crossing) => <span>{words.during_crossing(crossing.walkers)}</span>
       }
     } else if play.outlook is some(forecast) {
-      <span class="sr-only">
-        "Space {forecast.throw.aim.column} across, row {forecast.throw.aim.row + 1}. "
-      </span>
+      <span class="sr-only">"Space {words.space(forecast.throw.aim)}. "</span>
       <span>{words.before_throw(forecast)}</span>
       <strong class="touch-only" class.touched={play.is_aim_by_touch}>
         " Tap it again to throw."
@@ -127,16 +130,17 @@ view Orders() {
     <button disabled={not play.can_undo} on.click={play.take_back()}>
       <Icon name={icons.undo_2}/><span>"Undo"</span>
     </button>
-    <button disabled={not play.can_undo} on.click={play.start_over()}>
+    <button disabled={not play.can_restart} on.click={play.start_over()}>
       <Icon name={icons.rotate_ccw}/><span>"Restart"</span>
     </button>
     <button
       class="hint"
-      aria-pressed={hint.is_on}
+      class.offer={hint.offers_move}
+      aria-pressed={if not hint.offers_move { hint.is_on }}
       disabled={not hint.can_ask}
       on.click={hint.press()}
     >
-      <Icon name={icons.flag}/><span>"Hint"</span>
+      if hint.offers_move { "Show a move" } else { <Icon name={icons.flag}/><span>"Hint"</span> }
     </button>
   </div>
 }

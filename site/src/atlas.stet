@@ -54,6 +54,9 @@ view Entry(place: Place, label: Str, on.choose) {
       if journey.best(place) is some(throws) {
         <span>"Best {throws} · par {@level.par()}"</span>
         <Stars earned={records.stars(throws, @level.par())}/>
+      } else if journey.has_crossed(place) {
+        <span>"With help · par {@level.par()}"</span>
+        <Stars earned={records.stars_with_help}/>
       } else {
         <span>"Par {@level.par()}"</span>
       }

@@ -27,10 +27,19 @@ view Card(children: view()) {
 }
 
 view Safe(throws: Int, par: Int) {
+  is_helped = play.current.is_helped
+  best = journey.best(play.place)
+
   <Card>
-    <div class="award"><Stars earned={records.stars(throws, par)}/></div>
+    <div class="award">
+      <Stars earned={if is_helped { records.stars_with_help } else { records.stars(throws, par) }}/>
+    </div>
     <h2>"Home and dry!"</h2>
-    <p>{words.score(throws, par, journey.best(play.place) else throws)}</p>
+    if is_helped {
+      <p>{words.score_with_help(throws, best)}</p>
+    } else {
+      <p>{words.score(throws, par, best else throws)}</p>
+    }
     <footer>
       <button on.click={play.start_over()}>"Play again"</button>
       <button

@@ -94,3 +94,10 @@ pub fn listed(tab: BrowserTab, number: Int) -> (Text, Int) {
   tab.click("Close")
   found
 }
+
+// Presses Hint twice, and gives the news.
+pub fn show_a_move(tab: BrowserTab) -> Text {
+  _ = ask(tab)
+  tab.click("Show a move")
+  news(tab)
+}

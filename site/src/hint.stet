@@ -1,18 +1,23 @@
 // The hint that's been asked for. It's worked out in a worker, so that play goes on meanwhile.
 import worker
 import ./play
+import ./rules/grid { Cell }
+import ./rules/level { Move }
 import ./rules/standing { Standing }
-import ./rules/throwing { Throw }
+import ./rules/throwing { Hand, Throw }
 import ./words
 
 const patience = 5s
 
-type State = hidden | thinking | unsure | told(Standing)
+type State = hidden | thinking | unsure | told(Standing) | shown(Move)
 
 var state = State.hidden
 pub live is_on = @state != :hidden
 pub live offers_go_back = @state is :told(:lost(_))
 pub live can_ask = play.current.win() is none
+live next_move: Move? = if @state is :told(:winnable(way)) { way.first() } else { none }
+pub live offers_move = @next_move is not none
+pub live flagged: Cell? = if @state is :shown(:throw(throw)) { throw.aim } else { none }
 
 // The hint has the news until the player aims at something new.
 var aim_when_told: Throw? = none
@@ -25,14 +30,29 @@ fn sentence() -> Text? {
     :thinking => "Thinking…"
     :unsure => "I can't tell from here."
     :told(answer) => words.how_it_stands(answer)
+    :shown(:throw(throw)) => words.advise_throw(throw)
+    :shown(:call) => words.advise_call(play.current.latest.next_crossing().walkers)
   }
 }
 
 pub fn press() {
   if not @can_ask { return }
   play.aim_at(none)
+  if copy @next_move is some(move) { return show(move) }
   if @is_on { hide() } else { think() }
 }
+
+fn show(move: Move) {
+  play.accept_help()
+  if move is :throw(throw) {
+    play.pick(Hand { bank: throw.from, rock: throw.rock })
+    play.aim_at(throw.aim)
+  }
+
+  say(:shown(move))
+}
+
+tested claim if @state is :shown(_) { play.current.is_helped }
 
 // A lost game's card offers this before any hint has said how far.
 pub fn go_back() {

@@ -14,10 +14,10 @@ pub const commands: List<Command<Key>> = [
   Command { id: :next_rock, label: "Pick another rock", keys: "r" },
   Command { id: :call, label: "Call the crossing", keys: "c" },
   Command { id: :take_back, label: "Undo", keys: "u" },
-  Command { id: :hint, label: "Show or hide the hint", keys: "h" },
+  Command { id: :hint, label: "Hint, and again to show a move", keys: "h" },
 ]
 
-pub fn obey(key: Key) {
+pub fn obey(key: Key, is_held: Bool) {
   match key {
     :left => stage.steer(-1, 0)
     :right => stage.steer(1, 0)
@@ -26,6 +26,13 @@ pub fn obey(key: Key) {
     :next_rock => play.pick_next()
     :call => play.call_crossing()
     :take_back => play.take_back()
-    :hint => hint.press()
+    // A second press costs stars, so a key that's only held down mustn't count as one.
+    :hint => if not is_held { press_hint() }
   }
+}
+
+// With the focus on the estuary, Enter makes the throw that's shown.
+fn press_hint() {
+  hint.press()
+  if hint.flagged is not none { Window.focus("estuary") }
 }

@@ -1,4 +1,5 @@
 // The layers of the picture, from the sea bed up.
+import ./hint
 import ./play
 import ./playback
 import ./rules/throwing { Bank }
@@ -9,7 +10,7 @@ import ./scene/effects { Ripples, Thrown }
 import ./scene/scenery { Ferry, Gulls, Scenery, TidePost }
 import ./scene/stones { Stack, stone_cells }
 import ./scene/terrain { Soundings, Terrain }
-import ./scene/trails { NextSteps, Trails }
+import ./scene/trails { Flag, NextSteps, Trails }
 
 live estuary = play.game.estuary
 
@@ -17,6 +18,7 @@ pub view Picture(camera: Camera) {
   <Backdrop camera={camera}/>
   if play.outcome == :undecided and not play.is_busy { <Advice camera={camera}/> }
   <Trails crossing={play.prospect} estuary={@estuary} camera={camera}/>
+  if hint.flagged is some(cell) { <Flag cell={cell} camera={camera}/> }
   <Footholds camera={camera}/>
   for bank in Bank.all { <Heap game={play.game} bank={bank} camera={camera}/> }
   <Action camera={camera}/>

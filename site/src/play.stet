@@ -19,6 +19,7 @@ pub live game = @current.shown()
 pub live is_busy = @current.is_busy
 pub live outcome = @game.outcome()
 pub live can_undo = not @current.turns.is_empty()
+pub live can_restart = @can_undo or @current.is_helped
 
 // The move that's being played out.
 pub live scene: Scene? = if @is_busy and @current.turns.last() is some(turn) {
@@ -127,6 +128,11 @@ fn begin_move(report: Str) {
   @news = report
   @is_aiming = false
   shelf.keep(@current)
+}
+
+pub fn accept_help() {
+  @current.accept_help()
+  shelf.amend(@current)
 }
 
 pub fn finish_move() { @current.finish_move() }

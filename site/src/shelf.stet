@@ -26,6 +26,16 @@ pub fn keep(session: Session) {
   }
 }
 
+// Brings a kept game's help up to date. That isn't playing, so the game stays where it is among the
+// others, and doesn't replace one that another tab has played since.
+pub fn amend(session: Session) {
+  claim before Storage.set(_, key, _) { key != journey.records_key }
+
+  name = session.place.key()
+  serial = keeping.serial_of(session, fetch(name)) else return
+  if not store(name, keeping.write(session, serial)) { _ = store(name, none) }
+}
+
 fn stamps() -> List<Stamp> {
   Storage.keys(:local).filter_map(key => {
     name = try key.strip_prefix(prefix)

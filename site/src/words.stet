@@ -2,8 +2,10 @@
 import ./rules/family { Walker }
 import ./rules/forecast { Forecast }
 import ./rules/game { Refusal }
+import ./rules/grid { Cell }
 import ./rules/level { count_throws }
 import ./rules/standing { Standing }
+import ./rules/throwing { Throw }
 
 // Such as "Pip, Gran and Mom".
 pub fn names(walkers: [Walker]) -> Text {
@@ -56,6 +58,21 @@ pub fn how_it_stands(answer: Standing) -> Text {
       "This can be won in {count_throws(way).with_noun("more throw", "more throws")}."
     :lost(undos) => "This can't be won now. Go back {undos.with_noun("move", "moves")}."
   }
+}
+
+pub fn advise_throw(throw: Throw) -> Text {
+  "Throw a {throw.rock.name} from the {throw.from.name} at {space(throw.aim)}."
+}
+
+pub fn advise_call(walkers: [Walker]) -> Text {
+  "Call the crossing." + about(walkers, "will cross")
+}
+
+pub fn space(cell: Cell) -> Text { "{cell.column} across, row {cell.row + 1}" }
+
+pub fn score_with_help(throws: Int, best: Int?) -> Text {
+  "Everyone crossed after {throws.with_noun("throw", "throws")}, with help."
+    + (if best is some(fewest) { " Your best is {fewest}." } else { "" })
 }
 
 pub fn score(throws: Int, par: Int, best: Int) -> Text {

@@ -51,6 +51,12 @@ pub proof fn comes_back_as_helped(left: Session, serial: Int) {
 
 fn parse(text: Str?) -> KeptGame? { json.try_decode<KeptGame>(try text) }
 
+// It's none unless the text is of this very game.
+pub fn serial_of(session: Session, text: Str?) -> Int? {
+  kept = try parse(text)
+  if kept.moves == session.moves() { kept.serial } else { none }
+}
+
 // When an estuary's kept game was last played.
 pub data Stamp { estuary: Text, serial: Int }
 

@@ -42,3 +42,16 @@ pub view NextSteps(walker: Walker, estuary: Estuary, camera: Camera) {
     />
   }
 }
+
+// It stands clear of any stone in its space, and flies in the gap between the numbers.
+pub view Flag(cell: Cell, camera: Camera) {
+  <g
+    class="flag"
+    data-flag="{cell.column},{cell.row}"
+    transform="translate({camera.middle(cell).svg()})"
+  >
+    <ellipse class="footing" rx="37" ry="22"/>
+    <path class="pole" d="M33 10V-30"/>
+    <path class="pennant" d="M33-30l{if camera == :wide { 23 } else { 38 }} 13L33-4Z"/>
+  </g>
+}
