@@ -44,7 +44,7 @@ view Advice(camera: Camera) {
     <Reach bank={hand.bank} rock={hand.rock} camera={camera}/>
   }
   if play.followed is some(walker) {
-    <NextSteps walker={walker} estuary={@estuary} camera={camera}/>
+    <NextSteps walker={walker} hand={play.in_hand} estuary={@estuary} camera={camera}/>
   }
 }
 

@@ -1,6 +1,7 @@
 // Advice for a walker who has no route yet.
 import ./estuary { Estuary }
 import ./grid { Cell, all_cells, distance }
+import ./throwing { Hand, Throw }
 
 // The spaces where a new foothold would take a walker farther across than they could get without
 // it. Throwing it raises the tide, so nothing that's only one mark up can be counted on.
@@ -9,6 +10,23 @@ pub fn next_steps(estuary: Estuary, stride: Int) -> List<Cell> {
   reached = within_reach(lasting, stride)
   farthest = reached.map(cell => cell.column).max() else panic("the sandbank is always in reach")
   all_cells().filter(cell => cell.column > farthest and is_a_step_from(reached, cell, stride))
+}
+
+// The spaces where some throw of this rock would rest, and stand dry once the tide has risen for
+// it.
+pub fn dry_rests(estuary: Estuary, hand: Hand) -> List<Cell> {
+  claim every cell: Cell {
+    result.has(cell)
+      == (estuary.top(cell) + hand.rock.height > estuary.tide + 1 and any aim: Cell {
+        throwing.fly(estuary, Throw { from: hand.bank, rock: hand.rock, aim })?.rests == cell
+      })
+  }
+
+  all_cells()
+    .filter_map(
+      aim => throwing.fly(estuary, Throw { from: hand.bank, rock: hand.rock, aim })?.rests
+    )
+    .filter(cell => estuary.clearance(cell) + hand.rock.height > 1)
 }
 
 fn within_reach(footholds: [Cell], stride: Int) -> List<Cell> {

@@ -3,6 +3,7 @@
 .line { stroke: var(--coat); stroke-width: 3.5; }
 
 .next-step { fill: none; stroke: var(--coat); stroke-width: 2.5; }
+.dashed { stroke-dasharray: 6 6; opacity: 0.5; }
 
 .flag { animation: appear 0.3s; }
 .footing { fill: none; stroke: #ff6a52; stroke-width: 6; }

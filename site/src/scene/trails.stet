@@ -4,6 +4,7 @@ import ../rules/estuary { Estuary }
 import ../rules/family { Walker }
 import ../rules/grid { Cell }
 import ../rules/headway
+import ../rules/throwing { Hand }
 import ./camera { Camera }
 
 pub view Trails(crossing: Crossing, estuary: Estuary, camera: Camera) {
@@ -32,10 +33,14 @@ fn hops(route: [Cell], walker: Walker, estuary: Estuary, camera: Camera) -> Text
   path
 }
 
-pub view NextSteps(walker: Walker, estuary: Estuary, camera: Camera) {
+pub view NextSteps(walker: Walker, hand: Hand?, estuary: Estuary, camera: Camera) {
+  live solid: List<Cell> = if hand is some(held) { headway.dry_rests(estuary, held) } else { [] }
+
   for cell in headway.next_steps(estuary, walker.stride) key cell.index() {
     <ellipse
       class="next-step {walker.name}"
+      class.dashed={not @solid.has(cell)}
+      data-ring="{cell.column},{cell.row}"
       rx="27"
       ry="17"
       transform="translate({camera.middle(cell).svg()})"
