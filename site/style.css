@@ -50,6 +50,9 @@ dialog > header { display: flex; align-items: center; justify-content: space-bet
 
 @media (orientation: portrait) and (max-height: 780px) {
   .game { grid-template-rows: auto minmax(300px, 1fr) auto auto; }
+}
+
+@media (max-height: 520px), (orientation: portrait) and (max-height: 780px) {
   .dock h2 { margin-bottom: 4px; font-size: 10px; }
 }
 

@@ -50,7 +50,7 @@ nav button, .bulletin button, .orders button:not(.call) { border: 1px solid var(
 .call { grid-column: 1 / -1; height: 56px; font-size: 16px; font-weight: 700; }
 
 /* Its two labels take the same room, so that nothing moves between one press and the next. */
-.hint { flex: none; width: 92px; padding: 0; }
+.hint { flex: none; width: 78px; padding: 0; }
 .offer { font-size: 12px; line-height: 1.1; white-space: normal; }
 
 @media (hover: none) {
@@ -104,7 +104,7 @@ nav button, .bulletin button, .orders button:not(.call) { border: 1px solid var(
 /* On a phone that's on its side, the controls go beside the picture. */
 @media (orientation: landscape) and (max-height: 520px) {
   .game { grid-template: auto minmax(180px, 1fr) auto / minmax(0, 1fr) 236px; }
-  .dock { grid-area: 1 / 2 / 4; align-content: center; gap: 6px; }
+  .dock { grid-area: 1 / 2 / 4; align-content: center; gap: 6px; padding-block: 6px; }
   .orders { display: grid; grid-template-columns: repeat(3, 1fr); }
   .hint { width: auto; }
   .orders button { height: 36px; }

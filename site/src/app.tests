@@ -125,7 +125,10 @@ test "on any window, every control, the news and the result lie inside their fra
     expect not tab.overflows_horizontally(css("html"))
     expect_inside(tab, "button", ".game")
     expect_inside(tab, ".news > :not(.sr-only)", ".news")
-    if showing is :won | :lost { expect_inside(tab, ".ending", ".stage") }
+    if showing is :won | :lost {
+      expect_inside(tab, ".ending", ".stage")
+      expect_inside(tab, ".ending button", ".ending")
+    }
   }
 }
 

@@ -19,10 +19,10 @@ h2 { margin: 0; font: 700 28px/1.2 var(--font-heading); }
 p { margin: 0; }
 footer { display: flex; gap: 8px; justify-content: center; margin-top: 8px; }
 
-@media (max-width: 420px) {
+@media (max-width: 420px), (max-height: 520px) {
   .ending { padding-inline: 8px; }
   footer { gap: 5px; }
-  footer button { padding-inline: 8px; }
+  footer button { padding-inline: 8px; font-size: 14px; }
 }
 
 /* On a phone that's on its side, the picture may be only 180px high. */

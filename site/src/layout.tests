@@ -1,8 +1,9 @@
 // What shows on an upright screen, without scrolling.
 import test_tabs { BrowserTab, css, open_blank_tab, wait }
 import ./helpers { news, tide }
-import ./rules/grid { Column, Row, cell_at }
+import ./rules/grid { Column, Row, all_cells, cell_at }
 import ./rules/levels
+import ./rules/throwing { all_hands }
 import ./scene/camera { Camera }
 
 with test_tabs
@@ -79,6 +80,13 @@ test "on any upright screen from 360 by 640, all of every estuary shows, with le
   }
 }
 
+fn expect_news_fits(tab: BrowserTab) {
+  bar = tab.bounding_box(css(".news"))
+  for box in tab.bounding_boxes(css(".news > :not(.sr-only)")) {
+    expect bar.y <= box.y and box.y + box.height <= bar.y + bar.height
+  }
+}
+
 test "on any upright screen, the picture keeps still while a finger aims and throws" {
   set_time_limit(120s)
   tab = open_phone("/?estuary=9")
@@ -92,15 +100,111 @@ test "on any upright screen, the picture keeps still while a finger aims and thr
       expect tide(tab) == "Tide 0"
       tap_space(tab, column, row)
       expect tab.bounding_box(css("#estuary")) == picture
-      bar = tab.bounding_box(css(".news"))
-      for box in tab.bounding_boxes(css(".news > :not(.sr-only)")) {
-        expect bar.y <= box.y and box.y + box.height <= bar.y + bar.height
-      }
+      expect_news_fits(tab)
     }
 
     wait(1s)
     expect news(tab).contains("awash") and tab.bounding_box(css("#estuary")) == picture
     expect_all_in_sight(tab, width, height)
     tab.tap("Undo")
+  }
+}
+
+// Every line of each rock's button can be read, and keeps clear of its 2-pixel border.
+fn expect_rocks_legible(tab: BrowserTab) {
+  for hand in all_hands {
+    rock = "[data-rock='{hand.bank.name} {hand.rock.name}']"
+    if tab.count(css(rock)) == 0 { continue }
+    button = tab.bounding_box(css(rock))
+    for line in tab.bounding_boxes(css("{rock} strong, {rock} small")) {
+      expect line.height >= 11.0 and line.width >= 20.0
+      expect button.x + 2.0 <= line.x and line.x + line.width <= button.x + button.width - 2.0
+      expect line.y + line.height <= button.y + button.height - 3.0
+    }
+  }
+}
+
+test "on a phone, a rock's button shows how far it flies, or why it can't be thrown" {
+  set_time_limit(120s)
+  number = each(4, 8, 9)
+  tab = open_phone("/?estuary={number}")
+  expect_rocks_legible(tab)
+  expect tab.is_visible("flies 4") and tab.is_visible("Nobody there") == (number > 4)
+  tab.press("c")
+  wait(1s)
+  expect tab.is_visible("flies 7, skids 3") and tab.is_visible("Too heavy for Pip") == (number == 8)
+  for (width, height) in upright_windows.list() + [(780, 360)] {
+    tab.resize(width, height)
+    expect_rocks_legible(tab)
+    expect_on_screen(tab, "button", width, height)
+    expect not tab.overflows_horizontally(css(".pile:first-child h2"))
+  }
+}
+
+fn expect_flag_clear_of_heights(tab: BrowserTab) {
+  heights = tab.bounding_boxes(css("[data-space]"))
+  for part in tab.bounding_boxes(css(".pole, .pennant")) {
+    expect heights.all(
+      box => box.x >= part.x + part.width
+        or part.x >= box.x + box.width
+        or box.y >= part.y + part.height
+        or part.y >= box.y + box.height
+    )
+  }
+}
+
+test "at 360 by 640, the hints win Spring Tide in nine throws, with no scrolling" {
+  set_time_limit(120s)
+  tab = open_phone("/?estuary=9")
+  picture = tab.bounding_box(css("#estuary"))
+  var left = 9, has_called = false
+  while left > 0 {
+    tab.tap("Hint")
+    wait(50ms)
+    expect news(tab)
+      == "This can be won in {left} more {if left == 1 { "throw" } else { "throws" }}."
+    expect_on_screen(tab, "button", 360, 640)
+    tab.tap("Show a move")
+    expect_all_in_sight(tab, 360, 640)
+    expect tab.bounding_box(css("#estuary")) == picture
+    if tab.count(css(".flag")) > 0 and tab.attribute(css(".flag"), "data-flag") is some(flag) {
+      cell = all_cells().first_where(cell => flag == "{cell.column},{cell.row}")
+        else panic("no such space")
+      expect news(tab).ends_with(" at {cell.column} across, row {cell.row + 1}.")
+      expect has_called or news(tab).contains("from the sandbank")
+      expect_flag_clear_of_heights(tab)
+      tap_space(tab, cell.column, cell.row)
+      left -= 1
+    } else {
+      expect news(tab) == "Call the crossing. Uncle will cross."
+      tab.tap("Call the crossing")
+      has_called = true
+    }
+
+    wait(1s)
+  }
+
+  tab.tap("Call the crossing")
+  wait(1s)
+  expect tab.is_visible("Home and dry!") and tide(tab) == "Tide 9"
+}
+
+test "on any upright screen, Go back fits beside the longest news, and doesn't move the picture" {
+  set_time_limit(120s)
+  tab = open_phone("/?estuary=9")
+  for _ in 0..2 { tap_space(tab, 2, 3) }
+  wait(1s)
+  tab.tap(css("[data-rock='sandbank slab']"))
+  for (width, height) in upright_windows {
+    tab.resize(width, height)
+    picture = tab.bounding_box(css("#estuary"))
+    tab.tap("Hint")
+    wait(50ms)
+    tap_space(tab, 11, 1)
+    expect tab.is_visible("Go back") and news(tab).ends_with("would be cut off.")
+    expect tab.bounding_box(css("#estuary")) == picture
+    expect_on_screen(tab, "button", width, height)
+    expect_news_fits(tab)
+    tab.tap("Hint")
   }
 }

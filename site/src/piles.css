@@ -33,25 +33,28 @@
 .rock small { color: var(--faded); font-size: 11px; line-height: 1.1; }
 .left { position: absolute; top: 4px; right: 6px; font-size: 13px; }
 
-@media (max-width: 960px), (max-height: 520px) {
-  .piles { gap: 10px; }
-  .pile > div { gap: 3px; }
-  .rock { flex: 0 1 auto; width: 72px; height: 66px; }
-  .rock svg { width: 30px; height: 30px; }
-  .rock strong { font-size: 12px; }
-  .left { top: 0; right: 3px; font-size: 11px; }
+@media (max-width: 960px), (max-height: 520px), (orientation: portrait) and (max-height: 780px) {
+  .piles { --picture: 24px; --detail: 11px; gap: 10px; }
 
-  /* There's no room for this, but a screen reader still says it. */
-  .detail { position: absolute; width: 1px; height: 1px; overflow: hidden; clip-path: inset(50%); }
+  /* With two piles, a button may be so narrow that its last line wraps. */
+  .piles:has(.pile + .pile) { --picture: 16px; --detail: 22px; }
+
+  /* A lone button is narrower than its pile's heading. */
+  .pile:has(.rock:only-child) { flex: none; }
+
+  .pile > div { gap: 3px; }
+  .rock { flex: 0 1 auto; grid-template-rows: auto auto auto var(--detail); width: 84px; height: auto; padding: 1px 0 2px; border-radius: 8px; }
+  .rock:disabled { opacity: 0.8; }
+  .rock svg { width: var(--picture); height: var(--picture); }
+  .rock strong { font-size: 11px; line-height: 1; }
+  .rock small { align-self: start; font-size: 10px; }
+  .left { top: 1px; right: 3px; font-size: 11px; }
 }
 
-@media (orientation: portrait) and (max-height: 780px) {
-  .rock { height: 50px; line-height: 1.1; }
-  .rock svg { width: 20px; height: 20px; }
+@media (max-height: 520px), (orientation: portrait) and (max-height: 780px) {
+  .piles { --picture: 16px; gap: 6px; }
 }
 
 @media (orientation: landscape) and (max-height: 520px) {
-  .piles { flex-direction: column; gap: 6px; }
-  .rock { height: 58px; }
-  .rock svg { width: 22px; height: 22px; }
+  .piles { flex-direction: column; gap: 4px; }
 }

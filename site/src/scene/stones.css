@@ -26,5 +26,5 @@
 
 /* Here a number is larger than its stone's top, so it needs a pale edge. */
 @media (orientation: portrait) and (max-height: 780px) {
-  .clearance { font-size: 30px; stroke: var(--paper); stroke-width: 5; stroke-linejoin: round; paint-order: stroke; }
+  .clearance { font-size: 31px; stroke: var(--paper); stroke-width: 5; stroke-linejoin: round; paint-order: stroke; }
 }

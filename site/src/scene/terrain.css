@@ -27,5 +27,5 @@
 
 /* The picture is smaller here, and its numbers mustn't be. */
 @media (orientation: portrait) and (max-height: 780px) {
-  .sounding { font-size: 30px; }
+  .sounding { font-size: 31px; }
 }

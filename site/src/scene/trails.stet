@@ -56,7 +56,7 @@ pub view Flag(cell: Cell, camera: Camera) {
     transform="translate({camera.middle(cell).svg()})"
   >
     <ellipse class="footing" rx="37" ry="22"/>
-    <path class="pole" d="M33 10V-30"/>
-    <path class="pennant" d="M33-30l{if camera == :wide { 23 } else { 38 }} 13L33-4Z"/>
+    <path class="pole" d="M33 10V-28"/>
+    <path class="pennant" d="M33-28l{if camera == :wide { 23 } else { 33 }} 13L33-2Z"/>
   </g>
 }
