@@ -48,6 +48,14 @@ test "R goes round the rocks, and the preview follows the one in hand" {
   expect tab.texts(css(".rock[aria-pressed=true] strong")) == ["Cobble"]
 }
 
+test "the rules explain the rings, the hint and what its help costs" {
+  tab = open()
+  tab.click("How to play")
+  for phrase in ["faint and dashed", "Go back", "shown a move", "one star"] {
+    expect tab.has_text(css(".help"), phrase)
+  }
+}
+
 test "keys do nothing to the game while the rules are open" {
   tab = open()
   tab.click("How to play")

@@ -33,12 +33,19 @@ pub view Help(on.close) {
       </li>
       <li>
         <b>"Mind their strides. "</b>
-        "Pip can step two spaces, and Uncle five. The rings show where a stone would take someone farther, allowing for the mark that it adds to the tide."
+        "Pip can step two spaces, and Uncle five. The rings show where a stone would take someone farther, allowing for the mark that it adds to the tide. "
+        "A ring is faint and dashed if the rock in hand can't rest there and stand dry."
       </li>
       <li>
         <b>"Call the crossing. "</b>
         "Everyone who has a route takes it, one to a stone, and the shortest legs choose first. "
         "The rest wait, and you can go on throwing."
+      </li>
+      <li>
+        <b>"Ask for a hint. "</b>
+        "Hint says how few throws can still win. If none can, Go back undoes just enough moves. Both are free. "
+        "Press it again to be shown a move, with a flag on the space to aim at. "
+        "A win with that help earns one star and is never a best. Restart to try without it."
       </li>
     </ol>
     <ul class="kinds">
