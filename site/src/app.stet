@@ -16,8 +16,8 @@ import ./sound
 import ./stage { Stage }
 import ./words
 
-// The built site works from any folder.
-const config = site.Config { base: "./" }
+// The built site works from any folder. The solver's 128-bit sets are far too slow as JavaScript.
+const config = site.Config { base: "./", wasm: ["site/src/rules/solver"] }
 
 // Nothing is saved but a game in progress, the result of a game, and the switch for the sound.
 claim never uses Storage.set except [shelf.keep, shelf.amend, journey.record, sound.toggle]

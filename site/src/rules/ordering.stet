@@ -1,44 +1,27 @@
 // Given where some rocks should rest, finds the moves that put them there. Their order matters,
 // since a stone can stop a slab or get in its way, and a call changes who can throw.
 import ./family { Walker }
-import ./game { Game }
 import ./grid { Cell, all_cells }
 import ./landing { approaches }
 import ./level { Move }
+import ./position { Party, Position }
 import ./spaces { Spaces }
 import ./throwing { Hand, Throw }
 
 pub data Placing { hand: Hand, cell: Cell }
 
-// Longer legs always cross first, so this is all that a call can change for the throwers.
-pub type Party = together | split | pip_alone
-
-pub fn Party.can_throw(self, hand: Hand) -> Bool {
-  match hand.bank {
-    :sandbank => not (self == :pip_alone and hand.rock.is_heavy)
-    :shore => self != :together
-  }
-}
-
-// What a search needs to know of a game. `dry_after` has the spaces that would outlast each number
-// of throws with no more rocks on them.
+// `dry_after` has the spaces that would outlast each number of throws with no more rocks on them.
 pub data Survey { party: Party, stones: Spaces, clearances: List<Int>, dry_after: List<Spaces> }
 
-pub fn Survey.of(game: Game) -> Survey {
-  estuary = game.estuary
+pub fn Survey.of(position: Position) -> Survey {
+  water = all_cells().filter(cell => not cell.is_bank())
   Survey {
-    party: match game.thrower(:sandbank) {
-      some(:uncle) => :together
-      some(:pip) => :pip_alone
-      else => :split
-    },
-    stones: Spaces.of(estuary.stones.map(stone => stone.cell)),
-    clearances: all_cells().map(cell => estuary.clearance(cell)),
+    party: position.party,
+    stones: Spaces.of(position.stones),
+    clearances: position.clearances,
     dry_after: List.filled_by(
-      game.high_water - estuary.tide + 1,
-      throws => Spaces.of(
-        all_cells().filter(cell => not cell.is_bank() and estuary.clearance(cell) > throws)
-      ),
+      position.rocks.size + 1,
+      throws => Spaces.of(water.filter(cell => position.clearances[cell.index()] > throws)),
     ),
   }
 }

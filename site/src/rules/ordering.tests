@@ -9,7 +9,7 @@ fn put(bank: Bank, rock: Rock, column: Column, row: Row) -> Placing {
 }
 
 fn moves_in(number: Int, plan: [Placing]) -> List<Move>? {
-  survey = Survey.of(levels.all[number - 1].start())
+  survey = Survey.of(Position.of(levels.all[number - 1].start()))
   moves_for(survey, plan, survey.party)
 }
 

@@ -9,20 +9,20 @@
 //
 // Every win has such a line among its rocks, so none is missed.
 import ./family { Walker }
-import ./game { Game }
 import ./grid { all_cells }
 import ./landing { approaches }
 import ./level { Move }
 import ./ordering { Placing, Survey, moves_for }
+import ./position { Position }
 import ./spaces { Spaces, nowhere, sandbank, shore }
 import ./throwing { Hand, all_hands }
 
 const stride = Walker.pip.stride
 
 // The moves leave out the last call. It's none if the game can't be won.
-pub fn shortest_win(game: Game) -> List<Move>? {
-  survey = Survey.of(game)
-  loads = loads_in(game, survey)
+export fn shortest_win(position: Position) -> List<Move>? {
+  survey = Survey.of(position)
+  loads = loads_in(position.rocks, survey)
   for throws in 0..survey.dry_after.size {
     dry = survey.dry_after[throws]
     search = Search { survey, loads, dry, leads: leads_for(survey, loads, throws) }
@@ -44,7 +44,7 @@ data Load { hands: List<Hand>, range: Spaces, parts: List<Int> }
 
 // Every choice of the rocks that are left. They're numbered like an odometer with a wheel for each
 // kind, so taking one of its `parts` from a load leaves the load that's numbered by the difference.
-fn loads_in(game: Game, survey: Survey) -> List<Load> {
+fn loads_in(rocks: [Hand], survey: Survey) -> List<Load> {
   var loads: List<Load> = [Load { hands: [], range: Spaces.of(all_cells()), parts: [0] }]
   for hand in all_hands {
     if survey.party != :together and not survey.party.can_throw(hand) { continue }
@@ -52,7 +52,7 @@ fn loads_in(game: Game, survey: Survey) -> List<Load> {
       all_cells().filter(cell => approaches(hand, cell).any(way => way.is_clear_of(survey.stones)))
     )
     wheel = loads.size
-    for at in 0..wheel * game.pile(hand.bank).count(rock => rock == hand.rock) {
+    for at in 0..wheel * rocks.count(other => other == hand) {
       smaller = loads[at]
       fullest = loads[at % wheel].parts.map(part => part + wheel * (at / wheel + 1))
       loads.push(Load {

@@ -1,5 +1,6 @@
 import random { Rng }
 import ./estuary { Estuary, Height, Stone }
+import ./game { Game }
 import ./grid { Cell, cell_at, distance }
 import ./helpers { with_middle_row }
 import ./level { near }
@@ -8,7 +9,9 @@ import ./rocks { Rock }
 import ./throwing { Throw }
 import ./wild
 
-fn fewest(game: Game) -> Int? { shortest_win(game)?.count(move => move is :throw(_)) }
+fn fewest(game: Game) -> Int? {
+  shortest_win(Position.of(game))?.count(move => move is :throw(_))
+}
 
 expect levels.all.map(level => fewest(level.start())) == levels.all.map(level => some(level.par()))
 expect wild.level(2).par() == 7 and fewest(wild.level(2).start()) == 5
@@ -59,7 +62,7 @@ fn expect_no_better_move(game: Game) {
 fn expect_exact(start: Game) {
   expect_no_better_move(start)
   var game = copy start
-  for move in shortest_win(start) else return { make(edit game, move) }
+  for move in shortest_win(Position.of(start)) else return { make(edit game, move) }
   make(edit game, :call)
   expect game.outcome() == :safe
 }

@@ -1,6 +1,7 @@
 // Where a player stands, which is what a hint tells them.
 import ./game { Game }
 import ./level { Move, played_out }
+import ./position { Position }
 import ./session { Session }
 import ./solver
 
@@ -30,7 +31,7 @@ fn wins(way: [Move], game: Game) -> Bool { played_out(game, way)?.outcome() == :
 fn checked_way(game: Game) -> List<Move>? {
   claim if result is some(way) { wins(way, game) }
 
-  way = try solver.shortest_win(game)
+  way = try solver.shortest_win(Position.of(game))
   if not wins(way, game) { panic("the solver's moves don't win") }
   way
 }
