@@ -99,7 +99,7 @@ view News() {
     if hint.news is some(sentence) {
       <span>{sentence}</span>
       if hint.flagged is not none and hint.flagged == play.aim {
-        <strong class="touch-only">" Tap it to throw."</strong>
+        <strong class="touch-only" class.touched={play.is_aim_by_touch}>" Tap it to throw."</strong>
       }
     } else if play.scene is some(scene) {
       match scene.event {

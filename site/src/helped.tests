@@ -40,6 +40,16 @@ test "a second press shows a throw and a third hides it, and neither changes the
   expect tab.count(css(".flag")) == 0 and position(tab) == start and tab.is_disabled("Undo")
 }
 
+test "a throw that's shown while another is in the air keeps the news once that lands" {
+  tab = open()
+  aim_at(tab, 4, 3)
+  tab.press("enter")
+  told = show_a_move(tab)
+  expect told.starts_with("Throw a cobble") and tide(tab) == "Tide 0"
+  wait(2s)
+  expect news(tab) == told and tab.count(css(".flag, .ghost-rock")) == 2
+}
+
 test "a shown call says who will cross" {
   tab = open("/?estuary=5")
   throw_at(tab, 4, 2)
