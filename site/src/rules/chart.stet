@@ -25,9 +25,11 @@ pub fn read(chart: Str) -> Estuary? {
 
 fn read_height(word: Str) -> Height? {
   number = if rock_for(word[word.size - 1]) is none { word } else { word[..word.size - 1] }
-  marks = try number.to_int()
-  Height.of(if word.starts_with("+") { marks } else { -marks })
+  marks = try Height.of(try number.to_int())
+  if word.starts_with("+") { marks } else { -marks }
 }
+
+expect read_height("-9223372036854775808") is none
 
 table rock_for(letter: u8) -> Rock? {
   'B'  => :boulder
