@@ -61,7 +61,7 @@ view Stranded() {
       "{words.names(play.game.walkers_on(:sandbank))} will have to wait for the ferry."
     </p>
     <footer>
-      <button on.click={play.take_back()}>"Take that back"</button>
+      <button on.click={play.take_back()}>"Undo last move"</button>
       <button on.click={hint.go_back()}>"Go back"</button>
       <button class="primary" autofocus on.click={play.start_over()}>"Try again"</button>
     </footer>

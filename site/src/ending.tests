@@ -48,7 +48,7 @@ test "when the rocks run out, those who can still cross, and the rest are cut of
   expect verdict(tab)
     == "There's no rock left that anyone can throw, so Pip and Gran will have to wait for the ferry."
   expect tab.count(css(".ferry")) == 1 and tab.stored(:local, "stones-before-the-tide") is none
-  tab.click("Take that back")
+  tab.click("Undo last move")
   expect verdict(tab) == "" and tide(tab) == "Tide 4"
 }
 
@@ -81,7 +81,7 @@ test "holding Space on the last throw doesn't wipe the game before it can be tak
   wait(2s)
   tab.key_repeat("space")
   tab.key_up("space")
-  expect tide(tab) == "Tide 4" and tab.is_visible("Take that back")
+  expect tide(tab) == "Tide 4" and tab.is_visible("Undo last move")
 }
 
 type LastMove = losing_throw | losing_call | winning_call

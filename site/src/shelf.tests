@@ -102,7 +102,7 @@ test "a lost game comes back with its result, and can be taken back" {
   lose(tab)
   tab.reload()
   expect tab.is_visible("Cut off by the tide")
-  tab.click("Take that back")
+  tab.click("Undo last move")
   expect tide(tab) == "Tide 4" and states(tab) == ["No route", "No route", "Can cross", "Can cross"]
 }
 
