@@ -1,5 +1,6 @@
 // A plain game, written from README.md with its own numbers. The claims read theirs from the tables
 // of rocks and walkers, so only a test can notice a slip in those.
+import random
 import ./family { Walker }
 import ./forecast
 import ./game { Game, Outcome }
@@ -7,8 +8,10 @@ import ./grid { Cell, all_cells, cell_at, distance }
 import ./helpers { nearest_to_line }
 import ./level { Level, Move }
 import ./levels
+import ./retrieval
 import ./rocks { Rock }
-import ./throwing { Bank, Flight, Throw }
+import ./session { Session }
+import ./throwing { Bank, Flight, Throw, all_hands }
 
 table height(rock: Rock) -> Int {
   :boulder => 12
@@ -148,5 +151,68 @@ test "every throw on the old causeway flies as the plain game says" {
   for aim in all_cells().filter(is_water) {
     throw = Throw { from, rock, aim }
     expect throwing.fly(level.estuary, throw) == model.flight(throw)
+  }
+}
+
+// It's none if a throw is refused, or a call takes nobody.
+fn Model.after(level: Level, moves: [Move]) -> Model? {
+  var model = Model(level)
+  for move in moves {
+    match move {
+      :throw(throw) => _ = try model.throw(throw)
+      :call => {
+        able = model.able()
+        if able.is_empty() { return none }
+        model.waiting.retain(walker => not able.has(walker))
+      }
+    }
+  }
+
+  model
+}
+
+// The moves that are left once a space's top stone has been taken back. It's none if it must stay.
+fn moves_without(level: Level, moves: [Move], now: Model, cell: Cell) -> List<Move>? {
+  top = try now.stony.find_last_where(other => other == cell)
+  throws = List.filled_by(moves.size, at => at).filter(at => moves[at] != :call)
+  at = try throws.get(top - level.estuary.stones.size)
+  left = moves[..at].list() + moves[at + 1..]
+  then = try Model.after(level, left)
+  is_same =
+    then.stony == now.stony[..top].list() + now.stony[top + 1..] and then.waiting == now.waiting
+  if is_same { left } else { none }
+}
+
+// The moves are the solution's, among calls and throws near the middle, so that they interfere.
+test "a stone is taken back just when the plain game can do without its throw" (seed: u32) {
+  set_time_limit(120s)
+  var rng = random.new(seed), session = Session(:charted(1 + rng.below(9)))
+  level = copy session.level
+  for planned in level.solution {
+    hand = all_hands[rng.below(6)]
+    aim = cell_at(2 + rng.below(9), 2 + rng.below(3))
+    if rng.below(2) == 0 {
+      _ = session.throw(Throw { from: hand.bank, rock: hand.rock, aim })
+    }
+
+    session.finish_move()
+    if planned is :throw(throw) and rng.below(3) > 0 { _ = session.throw(throw) }
+    session.finish_move()
+    if rng.below(3) == 0 { _ = session.call_crossing() }
+    session.finish_move()
+  }
+
+  now = Model.after(level, session.moves()) else panic("the plain game refused a move")
+  for cell in now.stony + [cell_at(1, 0)] {
+    left = if now.outcome() == :undecided {
+      moves_without(level, session.moves(), now, cell)
+    } else {
+      none
+    }
+
+    var tried = copy session
+    taken = retrieval.retrieve(edit tried, cell) catch _ { none }
+    expect (taken is none) == (left is none)
+    expect tried == if left is some(moves) { Session.resume(session.place, moves) } else { session }
   }
 }
