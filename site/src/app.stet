@@ -96,7 +96,9 @@ view TideGauge(tide: Int, high_water: Int, par: Int) {
 
 view News() {
   <p class="news" role="status">
-    if hint.news is some(sentence) {
+    if play.is_news_first {
+      <span>{play.news}</span>
+    } else if hint.news is some(sentence) {
       <span>{sentence}</span>
       if hint.flagged is not none and hint.flagged == play.aim {
         <strong class="touch-only" class.touched={play.is_aim_by_touch}>" Tap it to throw."</strong>

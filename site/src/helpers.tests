@@ -45,6 +45,11 @@ pub fn throw_at(tab: BrowserTab, column: Column, row: Row) {
   wait(2s)
 }
 
+pub fn delete_at(tab: BrowserTab, column: Column, row: Row) {
+  aim_at(tab, column, row)
+  tab.press("delete")
+}
+
 pub fn pick(tab: BrowserTab, rock: Str) { tab.click(css("[data-rock='sandbank {rock}']")) }
 
 // Opens a charted estuary from the list.

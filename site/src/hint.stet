@@ -95,4 +95,5 @@ action think(to_go_back: Bool = false) {
 fn say(take next: State) {
   @aim_when_told = if next is :shown(:throw(throw)) { throw } else { play.outlook?.throw }
   @state = next
+  play.yield_news()
 }

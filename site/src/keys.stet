@@ -4,7 +4,7 @@ import ./hint
 import ./play
 import ./stage
 
-pub type Key = left | right | up | down | next_rock | call | take_back | hint
+pub type Key = left | right | up | down | next_rock | call | take_back | retrieve | hint
 
 pub const commands: List<Command<Key>> = [
   Command { id: :left, label: "Aim left", keys: "left" },
@@ -14,6 +14,8 @@ pub const commands: List<Command<Key>> = [
   Command { id: :next_rock, label: "Pick another rock", keys: "r" },
   Command { id: :call, label: "Call the crossing", keys: "c" },
   Command { id: :take_back, label: "Undo", keys: "u" },
+  Command { id: :retrieve, label: "Take back the stone at the aim", keys: "delete" },
+  Command { id: :retrieve, label: "Take back the stone at the aim", keys: "backspace" },
   Command { id: :hint, label: "Hint, and again to show a move", keys: "h" },
 ]
 
@@ -26,9 +28,16 @@ pub fn obey(key: Key, is_held: Bool) {
     :next_rock => play.pick_next()
     :call => play.call_crossing()
     :take_back => play.take_back()
+    :retrieve => if not is_held { retrieve_at_aim() }
     // A second press costs stars, so a key that's only held down mustn't count as one.
     :hint => if not is_held { press_hint() }
   }
+}
+
+// As with Enter, a press with no aim showing only brings back the last one.
+fn retrieve_at_aim() {
+  if not play.can_retrieve { return }
+  if copy play.aim is some(cell) { play.retrieve(cell) } else { play.nudge_aim(0, 0) }
 }
 
 // With the focus on the estuary, Enter makes the throw that's shown.

@@ -7,6 +7,7 @@ import ./rules/family { Walker }
 import ./rules/forecast
 import ./rules/game { Game }
 import ./rules/grid { Cell, cell_at, columns, rows }
+import ./rules/retrieval
 import ./rules/throwing { Hand, Throw, all_hands }
 import ./scene/motion { Scene }
 import ./shelf
@@ -20,6 +21,7 @@ pub live is_busy = @current.is_busy
 pub live outcome = @game.outcome()
 pub live can_undo = not @current.turns.is_empty()
 pub live can_restart = @can_undo or @current.is_helped
+pub live can_retrieve = retrieval.is_offered(@current)
 
 // The move that's being played out.
 pub live scene: Scene? = if @is_busy and @current.turns.last() is some(turn) {
@@ -47,6 +49,11 @@ pub live followed: Walker? = if @chosen is some(walker) and @stuck.has(walker) {
 
 // What happened last.
 pub var news = greeting()
+
+// A stone is taken back with the aim on it, so a preview or a hint would hide what came of that.
+pub var is_news_first = false
+
+pub fn yield_news() { @is_news_first = false }
 
 fn greeting() -> Text {
   if @current.turns.is_empty() { "" } else { "Carrying on where you left off." }
@@ -82,12 +89,15 @@ fn forecast_aim() -> forecast.Forecast? {
 
 pub fn follow(walker: Walker) { @chosen = walker }
 
-pub fn pick(hand: Hand) { @picked = hand }
+pub fn pick(hand: Hand) {
+  @picked = hand
+  yield_news()
+}
 
 pub fn pick_next() {
   hand = @in_hand else return
   at = @hands.find(hand) else panic("the rock in hand is one that can be thrown")
-  @picked = @hands[(at + 1) % @hands.size]
+  pick(@hands[(at + 1) % @hands.size])
 }
 
 pub fn aim_at(target: Cell?, by_touch: Bool = false) {
@@ -95,6 +105,7 @@ pub fn aim_at(target: Cell?, by_touch: Bool = false) {
   @is_aim_by_touch = by_touch or (is_same_aim and @is_aim_by_touch)
   @is_aiming = target is not none
   if target is some(cell) { @last_aim = cell }
+  if @is_aiming and not is_same_aim { yield_news() }
 }
 
 // The first press of a key only shows where the aim is.
@@ -144,6 +155,24 @@ pub fn take_back(moves: Int = 1) {
   hint.hide()
   @news = "That's been taken back."
   shelf.keep(@current)
+}
+
+// Takes back the top stone in a space, or says why it can't.
+pub fn retrieve(cell: Cell) {
+  taken = retrieval.retrieve(edit @current, cell) catch objection {
+    return announce(words.why_it_stays(objection))
+  }
+
+  throw = taken else return
+  playback.stop()
+  hint.hide()
+  announce(words.after_retrieval(throw))
+  shelf.keep(@current)
+}
+
+fn announce(report: Str) {
+  @news = report
+  @is_news_first = true
 }
 
 pub fn start_over() {

@@ -4,6 +4,7 @@ import ./rules/forecast { Forecast }
 import ./rules/game { Refusal }
 import ./rules/grid { Cell }
 import ./rules/level { count_throws }
+import ./rules/retrieval { Objection }
 import ./rules/standing { Standing }
 import ./rules/throwing { Throw }
 
@@ -40,6 +41,21 @@ pub fn during_crossing(walkers: [Walker]) -> Text {
 
 pub fn after_crossing(crossed: [Walker], waiting: [Walker]) -> Text {
   "{names(crossed)} crossed." + about(waiting, "had no route, and stayed behind")
+}
+
+pub fn after_retrieval(throw: Throw) -> Text {
+  "The {throw.rock.name} is back on the {throw.from.name}."
+}
+
+pub fn why_it_stays(objection: Objection) -> Text {
+  match objection {
+    :no_stone => "There's no stone there."
+    :not_thrown => "You didn't throw that stone."
+    :stopped_slab => "That stone has to stay. A slab came to rest against it."
+    :needed(walkers) => "That stone has to stay. {names(walkers)} needed it to cross."
+    :held_back(walkers) =>
+      "That stone has to stay. Its throw raised the tide that held {names(walkers)} back."
+  }
 }
 
 fn against_water(clearance: Int) -> Text {
