@@ -96,6 +96,9 @@ view TideGauge(tide: Int, high_water: Int, par: Int) {
 
 view News() {
   <p class="news" role="status">
+    if not play.is_news_first and play.bare_aim is some(cell) {
+      <span class="sr-only">"Space {words.space(cell)}. "</span>
+    }
     if play.is_news_first {
       <span>{play.news}</span>
     } else if hint.news is some(sentence) {

@@ -4,7 +4,7 @@ import ./play
 import ./playback
 import ./rules/throwing { Bank }
 import ./scene/actors { Family, Heap }
-import ./scene/aiming { Preview, Reach }
+import ./scene/aiming { Preview, Reach, Sight }
 import ./scene/camera { Camera }
 import ./scene/effects { Ripples, Thrown }
 import ./scene/scenery { Ferry, Gulls, Scenery, TidePost }
@@ -27,6 +27,7 @@ pub view Picture(camera: Camera) {
   if play.outlook is some(forecast) {
     <Preview forecast={forecast} estuary={@estuary} camera={camera}/>
   }
+  if play.bare_aim is some(cell) { <Sight cell={cell} camera={camera}/> }
 }
 
 view Backdrop(camera: Camera) {

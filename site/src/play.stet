@@ -75,6 +75,9 @@ var is_aiming = false
 pub live aim: Cell? = if @is_aiming and not @is_busy { @last_aim } else { none }
 pub live outlook = forecast_aim()
 
+// With no rock in hand there's no preview, but the keys can still aim at a stone to take back.
+pub live bare_aim: Cell? = if @in_hand is none and @can_retrieve { @aim } else { none }
+
 // An aim that was made by touch waits there for a second one, even once its pointer has gone.
 pub var is_aim_by_touch = false
 

@@ -36,6 +36,17 @@ test "with no aim showing, Delete only brings back the last one" {
   expect tide(tab) == "Tide 0"
 }
 
+test "with every rock thrown, the aim still shows and is read out" {
+  tab = open()
+  for column in [1, 2, 3, 4] { throw_at(tab, column, 0) }
+  expect tab.count(css(".sight")) == 0
+  aim_at(tab, 2, 0)
+  expect tab.attribute(css(".sight"), "transform") == "translate(312 92)"
+  expect tab.texts(css(".news .sr-only")) == ["Space 2 across, row 1."]
+  tab.press("delete")
+  expect tide(tab) == "Tide 3" and tab.texts(css(".rock .left")) == ["×1"]
+}
+
 test "a stone that a later move depends on stays, and the news says why" {
   tab = open("/?estuary=3")
   throw_at(tab, 6, 3)

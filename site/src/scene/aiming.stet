@@ -1,7 +1,7 @@
 // What's drawn while a throw is being aimed.
 import ../rules/estuary { Estuary }
 import ../rules/forecast { Forecast }
-import ../rules/grid { all_cells, distance }
+import ../rules/grid { Cell, all_cells, distance }
 import ../rules/rocks { Rock }
 import ../rules/throwing { Bank }
 import ./camera { Camera, Point, mark_height }
@@ -27,6 +27,11 @@ pub fn Arc.of(forecast: Forecast, estuary: Estuary, camera: Camera) -> Arc {
   // A flat rock is skimmed low, and the others are lobbed.
   loft = if forecast.throw.rock.skid > 0 { 0.12 } else { 0.42 }
   Arc { from, bend: from.toward(to, 0.5).raised(30.0 + from.gap(to) * loft), to }
+}
+
+// The space that's aimed at, when there's no rock to preview.
+pub view Sight(cell: Cell, camera: Camera) {
+  <ellipse class="sight" rx="37" ry="22" transform="translate({camera.middle(cell).svg()})"/>
 }
 
 // The rock's path, and a ghost of it where it will stop.
