@@ -36,7 +36,7 @@ view Page() {
   >
     <title>"{play.level.title} · Stones Before the Tide"</title>
     <Heading/>
-    <div class="stage"><Stage/><Ending/></div>
+    <div class="stage" on.contextmenu={event.prevent_default()}><Stage/><Ending/></div>
     <div class="bulletin">
       <News/>
       // Once the game is over, its card has this button.

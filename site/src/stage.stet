@@ -1,4 +1,5 @@
-// The frame round the picture, and aiming at it with a mouse, a finger, a pen or the keys.
+// The frame round the picture, and aiming or taking a stone back with a mouse, a finger, a pen or
+// the keys.
 import ./picture { Picture }
 import ./play
 import ./rules/grid { Cell }
@@ -26,7 +27,30 @@ var is_pen_down = false
 
 fn is_touching(event: PointerEvent) -> Bool { event.touch or (event.pen and @is_pen_down) }
 
+// Where a pointer was pressed to take a stone back. For as long as it keeps still it means the same
+// space, even once the top that it picked has gone, and it doesn't aim afresh over the news.
+data Grip { pointer: Int, at: Point, cell: Cell }
+var grip: Grip? = none
+
+// How many pixels a pointer may stray and still be keeping still.
+const wobble = 10.0
+
+fn take_grip(event: PointerEvent, cell: Cell) {
+  @grip = Grip { pointer: event.id, at: Point { x: event.x, y: event.y }, cell }
+}
+
+fn lose_grip(event: PointerEvent) {
+  if @grip?.pointer == event.id { @grip = none }
+}
+
+fn gripped(event: PointerEvent) -> Cell? {
+  held = try @grip
+  is_still = held.at.gap(Point { x: event.x, y: event.y }) <= wobble
+  if held.pointer == event.id and is_still { held.cell } else { none }
+}
+
 fn cell_under(event: PointerEvent) -> Cell? {
+  if gripped(event) is some(cell) { return cell }
   point = @camera.from_pixel(Point { x: event.x, y: event.y }, event.width, event.height)
   @camera.pick(play.game.estuary, point)
 }
@@ -38,6 +62,31 @@ fn press(event: PointerEvent) {
   may_throw = not is_touching(event) or play.aim == target
   @armed = if event.button == 0 and may_throw { target } else { none }
   follow(event)
+  cell = target else return
+  if event.button == 2 { right_click(event, cell) }
+}
+
+fn right_click(event: PointerEvent, cell: Cell) {
+  if not play.can_retrieve { return }
+  take_grip(event, cell)
+  play.retrieve(cell)
+}
+
+// A Mac's Control-click begins as an ordinary press. Any other call for a menu is either a press
+// that's been dealt with, or a finger's or a key's, which isn't a right-click.
+fn ask_for_menu(event: PointerEvent) {
+  if event.ctrl and @armed.take() is some(cell) { right_click(event, cell) }
+}
+
+fn move(event: PointerEvent) {
+  if gripped(event) is not none { return }
+  lose_grip(event)
+  follow(event)
+}
+
+fn leave(event: PointerEvent) {
+  lose_grip(event)
+  if not event.touch and not play.is_aim_by_touch { play.aim_at(none) }
 }
 
 // A touch that's about to throw doesn't ask for another.
@@ -49,6 +98,7 @@ fn follow(event: PointerEvent) {
 fn release(event: PointerEvent) {
   target = end_press(event) else return
   if cell_under(event) == target and play.aim == target { play.throw() }
+  lose_grip(event)
 }
 
 // Gives the space that was armed.
@@ -77,10 +127,11 @@ pub view Stage() {
     tabindex="0"
     aria-label="The estuary. Aim with the arrow keys, and throw with Enter."
     on.pointerdown={press(event)}
-    on.pointermove={follow(event)}
+    on.pointermove={move(event)}
     on.pointerup={release(event)}
     on.pointercancel={_ = end_press(event)}
-    on.pointerleave={if not event.touch and not play.is_aim_by_touch { play.aim_at(none) }}
+    on.pointerleave={leave(event)}
+    on.contextmenu={ask_for_menu(event)}
     on.keydown.enter.prevent={confirm(event)}
     on.keydown.space.prevent={confirm(event)}
   >
