@@ -1,6 +1,7 @@
 #!/usr/bin/env python3
 """Takes stones back on the built site. A test's tab can't right-click a point, and has no pen."""
 import json
+import time
 
 from chromium import open_site
 
@@ -188,6 +189,42 @@ def each_kind_of_right_click_takes_one_stone_and_opens_no_menu(start):
     expect(game.tab.run("menus.length >= 4 && menus.every(event => event.defaultPrevented)"), True)
 
 
+def a_pen_takes_one_stone_if_it_keeps_still_and_a_mouse_just_throws(start):
+    game = start(1)
+    for _ in range(2):
+        game.throw("cobble", (4, 4))
+
+    def hold(pointer, stray):
+        x, y = game.point((4, 4))
+        game.send("mouseMoved", (x, y), pointerType=pointer)
+        game.send("mousePressed", (x, y), pointerType=pointer, button="left", clickCount=1)
+        for offset in (stray, 0, 2):
+            game.send("mouseMoved", (x + offset, y), pointerType=pointer, button="left")
+            time.sleep(0.8)
+        game.send("mouseReleased", (x, y), pointerType=pointer, button="left", clickCount=1)
+        game.send("mouseMoved", (x + 1, y), pointerType=pointer)
+
+    hold("pen", stray=20)
+    expect((game.tide(), game.news()[:15]), ("Tide 2", "The cobble will"))
+    hold("pen", stray=4)
+    expect((game.tide(), game.news()), ("Tide 1", "The cobble is back on the sandbank."))
+    hold("mouse", stray=4)
+    game.tab.wait_for("document.querySelector('.gauge strong').textContent == 'Tide 2'")
+
+
+def the_menu_that_a_phone_offers_on_a_long_touch_takes_nothing(start):
+    game = start(1)
+    for _ in range(2):
+        game.throw("cobble", (4, 4))
+    x, y = game.point((4, 4))
+    game.tab.send("Input.dispatchTouchEvent", type="touchStart", touchPoints=[{"x": x, "y": y}])
+    ask_for_menu(game, (x, y), pointerType="touch")
+    game.tab.wait_for("document.querySelector('.gauge strong').textContent == 'Tide 1'")
+    game.tab.send("Input.dispatchTouchEvent", type="touchEnd", touchPoints=[])
+    ask_for_menu(game, (x, y), pointerType="touch", button=2)
+    expect((game.tide(), game.news()), ("Tide 1", "The cobble is back on the sandbank."))
+
+
 CHECKS = [
     an_early_throw_no_longer_counts,
     it_lasts_through_a_reload_and_undo_steps_back_without_it,
@@ -195,6 +232,8 @@ CHECKS = [
     a_slab_is_taken_from_where_it_lies,
     a_rock_from_the_shore_goes_back_there,
     each_kind_of_right_click_takes_one_stone_and_opens_no_menu,
+    a_pen_takes_one_stone_if_it_keeps_still_and_a_mouse_just_throws,
+    the_menu_that_a_phone_offers_on_a_long_touch_takes_nothing,
 ]
 
 with open_site() as (tab, address):

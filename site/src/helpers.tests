@@ -14,6 +14,25 @@ pub fn open(address: Str = "/") -> BrowserTab {
   tab
 }
 
+pub fn open_phone(address: Str) -> BrowserTab {
+  tab = open_blank_tab()
+  tab.add_touch_screen()
+  tab.set_reduced_motion(true)
+  tab.resize(360, 640)
+  tab.visit(address)
+  tab
+}
+
+pub fn touch_space(tab: BrowserTab, column: Column, row: Row, finger: Int = 1) {
+  point = Camera.tall.middle(cell_at(column, row))
+  tab.finger_down(css("#estuary"), point.x, point.y, finger: finger)
+}
+
+pub fn tap_space(tab: BrowserTab, column: Column, row: Row) {
+  touch_space(tab, column, row)
+  tab.finger_up()
+}
+
 pub fn hover(tab: BrowserTab, column: Column, row: Row) {
   point = Camera.wide.middle(cell_at(column, row))
   tab.point_at(css("#estuary"), point.x, point.y)

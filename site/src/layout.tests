@@ -1,27 +1,11 @@
 // What shows on an upright screen, without scrolling.
-import test_tabs { BrowserTab, css, open_blank_tab, wait }
-import ./helpers { news, tide }
-import ./rules/grid { Column, Row, all_cells, cell_at }
+import test_tabs { BrowserTab, css, wait }
+import ./helpers { news, open_phone, tap_space, tide }
+import ./rules/grid { all_cells }
 import ./rules/levels
 import ./rules/throwing { all_hands }
-import ./scene/camera { Camera }
 
 with test_tabs
-
-fn open_phone(address: Str) -> BrowserTab {
-  tab = open_blank_tab()
-  tab.add_touch_screen()
-  tab.set_reduced_motion(true)
-  tab.resize(360, 640)
-  tab.visit(address)
-  tab
-}
-
-fn tap_space(tab: BrowserTab, column: Column, row: Row) {
-  point = Camera.tall.middle(cell_at(column, row))
-  tab.finger_down(css("#estuary"), point.x, point.y)
-  tab.finger_up()
-}
 
 fn expect_on_screen(tab: BrowserTab, parts: Str, width: Int, height: Int) {
   for box in tab.bounding_boxes(css(parts)) {

@@ -57,13 +57,34 @@ fn cell_under(event: PointerEvent) -> Cell? {
 
 // A finger or a pen may not have hovered, so its touch only aims, unless the aim is there already.
 fn press(event: PointerEvent) {
+  hold.stop()
   if event.pen { @is_pen_down = true }
   target = cell_under(event)
   may_throw = not is_touching(event) or play.aim == target
   @armed = if event.button == 0 and may_throw { target } else { none }
   follow(event)
   cell = target else return
-  if event.button == 2 { right_click(event, cell) }
+  if event.button == 2 { return right_click(event, cell) }
+  is_on_stone = play.can_retrieve and play.game.estuary.has_stone(cell)
+  if is_touching(event) and event.button == 0 and is_on_stone {
+    take_grip(event, cell)
+    hold()
+  }
+}
+
+// A touch that stays on a stone for a second won't throw, whether or not it takes the stone back.
+action hold() {
+  restart if running
+
+  game = copy play.game
+  await sleep(1s)
+  @armed = none
+  cell = @grip?.cell else return
+  if play.game != game { return }
+
+  // Otherwise the next tap here would throw, with no preview in the news to warn of it.
+  play.aim_at(none)
+  play.retrieve(cell)
 }
 
 fn right_click(event: PointerEvent, cell: Cell) {
@@ -103,6 +124,7 @@ fn release(event: PointerEvent) {
 
 // Gives the space that was armed.
 fn end_press(event: PointerEvent) -> Cell? {
+  hold.stop()
   if event.pen { @is_pen_down = false }
   @armed.take()
 }
