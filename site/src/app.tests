@@ -56,6 +56,14 @@ test "the rules explain the rings, the hint and what its help costs" {
   }
 }
 
+test "the rules explain each way to take back one stone" {
+  tab = open()
+  tab.click("How to play")
+  for phrase in ["Take back one stone", "Right-click", "hold a finger", "Delete or Backspace"] {
+    expect tab.has_text(css(".help ol"), phrase)
+  }
+}
+
 test "keys do nothing to the game while the rules are open" {
   tab = open()
   tab.click("How to play")

@@ -42,6 +42,12 @@ pub view Help(on.close) {
         "The rest wait, and you can go on throwing."
       </li>
       <li>
+        <b>"Take back one stone. "</b>
+        "Right-click it, hold a finger or a pen still on it for a second, or aim at it and press Delete or Backspace. "
+        "The top stone goes back to its pile, the tide falls a mark, and that throw no longer counts. "
+        "It has to be one that you threw, and it stays if a later skid or crossing depended on it."
+      </li>
+      <li>
         <b>"Ask for a hint. "</b>
         "Hint says how few throws can still win. If none can, Go back undoes just enough moves. Both are free. "
         "Press it again to be shown a move, with a flag on the space to aim at. "

@@ -1,6 +1,6 @@
 // What shows on an upright screen, without scrolling.
 import test_tabs { BrowserTab, css, wait }
-import ./helpers { news, open_phone, tap_space, tide }
+import ./helpers { news, open_phone, tap_space, tide, touch_space }
 import ./rules/grid { all_cells }
 import ./rules/levels
 import ./rules/throwing { all_hands }
@@ -190,5 +190,29 @@ test "on any upright screen, Go back fits beside the longest news, and doesn't m
     expect_on_screen(tab, "button", width, height)
     expect_news_fits(tab)
     tab.tap("Hint")
+  }
+}
+
+test "on any upright screen, the reason that a stone stays fits beside Go back" {
+  set_time_limit(120s)
+  tab = open_phone("/?estuary=8")
+  for _ in 0..2 { tap_space(tab, 4, 4) }
+  wait(1s)
+  tab.tap("Call the crossing")
+  wait(1s)
+  for _ in 0..2 {
+    for _ in 0..2 { tap_space(tab, 1, 0) }
+    wait(1s)
+  }
+
+  tab.tap("Hint")
+  touch_space(tab, 4, 4)
+  wait(2s)
+  tab.finger_up()
+  for (width, height) in upright_windows {
+    tab.resize(width, height)
+    expect tab.is_visible("Go back") and news(tab).ends_with("held Gran and Mom back.")
+    expect_all_in_sight(tab, width, height)
+    expect_news_fits(tab)
   }
 }
