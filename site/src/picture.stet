@@ -24,10 +24,11 @@ pub view Picture(camera: Camera) {
   <Action camera={camera}/>
   if play.outcome == :stranded { <Ferry camera={camera}/> }
   <Gulls camera={camera}/>
-  if play.outlook is some(forecast) {
+  if play.bare_aim is some(cell) {
+    <Sight cell={cell} camera={camera}/>
+  } else if play.outlook is some(forecast) {
     <Preview forecast={forecast} estuary={@estuary} camera={camera}/>
   }
-  if play.bare_aim is some(cell) { <Sight cell={cell} camera={camera}/> }
 }
 
 view Backdrop(camera: Camera) {

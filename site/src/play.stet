@@ -75,8 +75,10 @@ var is_aiming = false
 pub live aim: Cell? = if @is_aiming and not @is_busy { @last_aim } else { none }
 pub live outlook = forecast_aim()
 
-// With no rock in hand there's no preview, but the keys can still aim at a stone to take back.
-pub live bare_aim: Cell? = if @in_hand is none and @can_retrieve { @aim } else { none }
+// The aim shows without a preview if there's no rock in hand, so that the keys can reach a stone,
+// and just after taking one back, when a ghost there would look as if it hadn't gone.
+live has_no_preview = @in_hand is none or @is_news_first
+pub live bare_aim: Cell? = if @has_no_preview and @can_retrieve { @aim } else { none }
 
 // An aim that was made by touch waits there for a second one, even once its pointer has gone.
 pub var is_aim_by_touch = false

@@ -20,6 +20,7 @@ test "a held Delete takes just the top of a stack, and Backspace takes the next"
   tab.key_up("delete")
   expect tide(tab) == "Tide 1" and height_at(tab, 4, 3) == "+4"
   expect news(tab) == "The cobble is back on the sandbank."
+  expect tab.count(css(".ghost-rock")) == 0 and tab.count(css(".sight")) == 1
   tab.press("backspace")
   expect tide(tab) == "Tide 0" and height_at(tab, 4, 3) == "−7"
   expect news(tab) == "The boulder is back on the sandbank."

@@ -29,7 +29,7 @@ pub fn Arc.of(forecast: Forecast, estuary: Estuary, camera: Camera) -> Arc {
   Arc { from, bend: from.toward(to, 0.5).raised(30.0 + from.gap(to) * loft), to }
 }
 
-// The space that's aimed at, when there's no rock to preview.
+// The space that's aimed at, when there's no preview.
 pub view Sight(cell: Cell, camera: Camera) {
   <ellipse class="sight" rx="37" ry="22" transform="translate({camera.middle(cell).svg()})"/>
 }
