@@ -11,7 +11,7 @@ import ./throwing { Throw }
 pub type Event = throw(Forecast) | crossing(Crossing)
 pub data Turn { before: Game, event: Event }
 
-fn Turn.move(self) -> Move {
+pub fn Turn.move(self) -> Move {
   match @event {
     :throw(told) => :throw(told.throw)
     :crossing(_) => :call
@@ -39,7 +39,7 @@ pub type Session {
 
 pub spec fn throws_in(turns: [Turn]) -> Int { turns.count(turn => turn.event is :throw(_)) }
 
-spec fn game_after(count: Int, turns: [Turn], latest: Game) -> Game {
+pub spec fn game_after(count: Int, turns: [Turn], latest: Game) -> Game {
   if 0 <= count < turns.size { turns[count].before } else { latest }
 }
 
