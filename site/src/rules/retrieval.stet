@@ -31,7 +31,7 @@ pub fn retrieve(edit session: Session, cell: Cell) -> Throw? {
   claim session.is_busy == old session.is_busy
 
   // Nobody changes banks, and no rock is lost or gained.
-  claim every walker: Walker { session.latest.bank_of(walker) == before.bank_of(walker) }
+  claim has_same_banks(before, session.latest)
   claim if succeeds and result is some(throw) { has_returned(throw, before, session.latest) }
 
   // Just the top stone of that space has gone, and its mark of the tide.
@@ -48,9 +48,23 @@ pub fn retrieve(edit session: Session, cell: Cell) -> Throw? {
     }
   }
 
+  // A stone that was thrown is never refused unless a call or a slab has come after it.
+  spec turns = old session.turns
+  spec is_free = any at, turn in turns {
+    rests_in(turn, cell) and every later in at + 1..turns.size { is_plain_throw(turns[later]) }
+  }
+
+  claim if is_free { succeeds }
+
   if not is_offered(session) { return none }
-  if not session.latest.estuary.has_stone(cell) { fail Objection.no_stone }
-  at = session.turns.find_last_where(turn => rests_in(turn, cell)) else fail Objection.not_thrown
+  at = session.turns.find_last_where(turn => rests_in(turn, cell)) else {
+    fail if session.latest.estuary.has_stone(cell) {
+      Objection.not_thrown
+    } else {
+      Objection.no_stone
+    }
+  }
+
   :throw(told) = copy session.turns[at].event else panic("only a throw leaves a stone")
 
   var replay = copy session
@@ -72,6 +86,7 @@ pub fn retrieve(edit session: Session, cell: Cell) -> Throw? {
 
     invariant has_gone(stone, number, played, replay.latest)
     invariant has_returned(told.throw, played, replay.latest)
+    invariant if is_free { has_same_banks(played, replay.latest) }
     invariant replay.moves() == without(session.moves()[..later], at)
     invariant replay.place == session.place and replay.is_helped == session.is_helped
     invariant not replay.is_busy
@@ -96,6 +111,14 @@ spec fn has_gone(stone: Stone, number: Int, before: Game, after: Game) -> Bool {
     and (every above in number + 1..stones.size { stones[above].cell != stone.cell })
     and after.estuary.stones == without(stones, number)
     and after.estuary.tide == before.estuary.tide - 1
+}
+
+spec fn has_same_banks(one: Game, other: Game) -> Bool {
+  every walker: Walker { one.bank_of(walker) == other.bank_of(walker) }
+}
+
+spec fn is_plain_throw(turn: Turn) -> Bool {
+  turn.event is :throw(told) and told.throw.rock.skid == 0
 }
 
 // The piles in `after` are those in `before`, with this throw's rock back on its own bank.
@@ -135,12 +158,19 @@ fn rests_in(turn: Turn, cell: Cell) -> Bool {
 
 // Makes a later move again. It fails if that can't be done, or would leave a stone somewhere else.
 fn repeat(edit replay: Session, turn: Turn) {
+  proved require if turn.event is :throw(told) {
+    throwing.fly(turn.before.estuary, told.throw) == told.flight
+  }
+
   claim replay.place == old replay.place and replay.is_helped == old replay.is_helped
   claim if succeeds {
     not replay.is_busy and replay.moves() == (old replay).moves() + [turn.move()]
   }
 
   claim if succeeds { moves_rocks_as(turn, old replay.latest, replay.latest) }
+  claim if is_plain_throw(turn) and has_same_banks(turn.before, old replay.latest) {
+    succeeds and has_same_banks(turn.before, replay.latest)
+  }
 
   match turn.event {
     :throw(told) => {
