@@ -1,0 +1,52 @@
+# Reviews
+
+## 2027-01-09, at bebb3cf
+
+One bug was found. Spaces are named as the page reads them out.
+
+### Bug: a right-click or a hold on a tall stack takes back the stone behind it
+
+- **Input.** In The Deep Channel, at 1280 by 760 with nothing saved, throw the boulder and then a
+  cobble at 2 across, row 4. Throw the other cobble at 2 across, row 3. They read +25 and +6.
+  Right-click the side of the cobble that's on the boulder, just under its "+25", at pixel (352, 290).
+- **Right answer.** That cobble goes back, leaving +17 in row 4 and +7 in row 3. It's the stone under
+  the pointer, "How to play" says "Right-click it", and the ticket says that no other stone moves.
+- **What it did.** It took the cobble in row 3, which is mostly hidden, and left +26 and −2. The news
+  was "The cobble is back on the sandbank.", just as for the right one. Undo doesn't bring it back,
+  but takes off the next stone, and the loss lasts through a reload.
+- **How widely.** It happens from y = 276 to 304, which is all of that cobble's side and the lower half
+  of its number. A finger held there does the same on a phone that's on its side (844 by 390). With
+  nothing in row 3, the right-click says "There's no stone there." One rock can be tall enough: with
+  a cobble in row 3 and only the boulder in row 4, a right-click on the upper part of the boulder's
+  top, at (352, 283), takes the cobble. A hold on a +20 stack's number was right at 360 by 640.
+
+### For the owner to decide
+
+README.md gives each of these as a choice. Each was seen, and could cost a player something.
+
+- **The hint calls a game lost that taking one stone back would save.** In the ticket's case 1 it says
+  "This can't be won now. Go back 2 moves.", which undoes a good throw. The ticket expects those
+  words, but nothing tells the player of the cheaper way.
+- **A stone that nobody stepped on can be refused.** In The Far Pile, throw cobbles at 10 across, row 4
+  and at 4 across, row 1, and call, so that Uncle crosses. The first cobble lies sunk at 8 across,
+  row 4, and can't be taken back: "Its throw raised the tide that held Mom back." That's the early bad
+  throw that the ticket is about.
+- **Undo doesn't reverse taking a stone back.** After a slip, the player has to remember the throw and
+  make it again, and pressing Undo loses another move.
+- **Taking back the only stone and reloading clears the help.** In First Stones, throw a cobble at
+  4 across, row 4, have a move shown, take the cobble back and reload. The same throws then win "right
+  on par". Restart allows as much.
+- **With storage full, a game is lost without a word.** Play goes on, and a reload opens it afresh.
+
+### What was tried
+
+- 187 random games on the built site in Chromium, in charted and wild estuaries, by mouse at 1280 by
+  760 and by touch at 360 by 640. They mixed throws, calls, Undo, hints, reloads and about 950 tries at
+  taking a stone back, each aimed at the middle of its space. After every step, the heights, piles,
+  roster, result and stored moves matched a model that was written for this review. So did 476 hints
+  with two rocks or fewer left, against trying every move.
+- Holds at eleven window sizes, just under and over a second, straying, with a second finger, during a
+  move and on the hint's flag. A long right-click, and one with Control or Shift. Delete with nothing
+  focused, during a move and under a dialog. Taking a stone back after undoing a win.
+- Wins in two tabs, full storage, a hint whose download fails and is asked for again, and odd addresses.
+- Not tried: a pen, a real phone, the sound, or any browser but Chromium.
