@@ -50,3 +50,58 @@ README.md gives each of these as a choice. Each was seen, and could cost a playe
   focused, during a move and under a dialog. Taking a stone back after undoing a win.
 - Wins in two tabs, full storage, a hint whose download fails and is asked for again, and odd addresses.
 - Not tried: a pen, a real phone, the sound, or any browser but Chromium.
+
+## 2027-01-09, a second look, at 65ac4af
+
+Two more bugs were found, and neither loses anything for good. The code is as it was for the review
+above, so that one's bug still stands.
+
+### Bug: a double-click on a result's button, or in the list of estuaries, also throws a rock
+
+- **Input.** At 1280 by 760 with a mouse and nothing saved, win First Stones with cobbles at 4 across
+  and 8 across, both in row 4. Double-click the middle of "Next estuary", at pixel (689, 404).
+- **Right answer.** Heavy Going opens at "Tide 0". The player hasn't seen it yet, let alone aimed. The
+  page already takes a double-click on the water as one throw, and drops a second click that lands on
+  a button.
+- **What it did.** It opened Heavy Going and threw a boulder, aimed at 7 across, row 5. It's "Tide 1",
+  the throw is kept, and Hint says "This can't be won now. Go back 1 move." Undo mends it, if the
+  player knows to.
+- **Go back does it too.** In First Stones, throw all four cobbles at 1 across, row 1, and call.
+  Double-click "Go back". That should leave "Tide 2" and a game that can be won. It left "Tide 3",
+  with a new cobble at 6 across, row 5, and the game lost again.
+- **How widely.** Both happen with 60, 150 or 300 ms between the clicks. A rock was also thrown by a
+  double-click on "Try again", and on "6. Fool's Sand" in the list.
+
+### Bug: a space can have no ring, though a stone there takes the walker all the way across
+
+- **Input.** Open Fool's Sand with nothing saved. Pick Mom and the cobble, and point at 6 across,
+  row 5, or at 6 across, row 6.
+- **Right answer.** Both have a solid ring. "How to play" says "The rings show where a stone would take
+  someone farther", and README.md says much the same. Mom can get no farther than 6 across, and a
+  cobble in either space takes her to the shore.
+- **What it did.** Neither has a ring, while the preview for each says "Mom and Uncle could then cross."
+  A throw at the first bore that out.
+- **How widely.** It happens to Pip too, at the start of `?wild=20270120`. A cobble at 2 across, row 4
+  would take Pip on to the old slab at 4 across, but has no ring.
+
+### For the owner to decide
+
+- **A double-click on Hint costs two stars.** With 150 ms between the clicks, the answer has come, so
+  the second one is "Show a move" and the game is helped. Only a fresh start clears that.
+- **On a phone, Restart lies under the list of estuaries, and doesn't ask.** At 844 by 390, with three
+  throws kept in Fool's Sand, open the list from First Stones. Tap Fool's Sand at (726, 299), and again
+  0.6 seconds later: that game is gone for good. A quicker second tap is dropped.
+
+### What was tried
+
+- 6,601 hints on the built site in Chromium, in charted and wild estuaries, of which 5,219 had three to
+  nine rocks left. A full search that was written for this review found no shorter win than a hint
+  gave, and no win in a game that it called lost. It also agrees with all nine charted pars.
+- 478 routes as they're drawn, against the strides and the tide. 150 wild estuaries, each at one of
+  eight upright sizes from 360 by 640, needed no scrolling.
+- Enter held on Hint, on Call and on the last throw. Shortcuts under each dialog, and H and U pressed
+  100 times in a row. Back and Forward during a move, and coming back from another page.
+- Playing 23 estuaries, storage that's blocked, and a hint's download that's cut short or is the wrong
+  file. Aiming on a scrolled page, turning the screen during a throw, reduced motion, the list in dark
+  mode, and today's estuary on both sides of the date line.
+- Not tried: a pen, a real phone, a screen reader, the sound, or any browser but Chromium.
