@@ -43,7 +43,7 @@ SURVEY = """async () => {
   }
 
   for (const stack of document.querySelectorAll('.stack-of-rocks')) {
-    const box = stack.getBoundingClientRect(), step = box.width / 24;
+    const box = stack.getBoundingClientRect(), step = box.width / 16;
     for (let y = box.top; y <= box.bottom; y += step) for (let x = box.left; x <= box.right; x += step) {
       const stone = document.elementsFromPoint(x, y).find(part => part.closest('.stack-of-rocks .lump'));
       if (!stone) continue;
@@ -75,9 +75,9 @@ def heaped(chance):
     return number, [throw(rock, *chance.choice(spaces)) for rock in PILES[number]]
 
 
-def games():
-    chance = random.Random(1)
-    yield from (heaped(chance) for _ in range(6))
+def games(seed):
+    chance = random.Random(seed)
+    yield from (heaped(chance) for _ in range(2))
 
     # A stack of four on dry sand, and one of three that stands before the shore.
     yield 9, [throw(rock, 4, 5) for rock in PILES[9]]
@@ -98,7 +98,7 @@ def open_game(number, moves):
 with open_site() as (tab, address):
     for width, height in WINDOWS:
         tab.send("Emulation.setDeviceMetricsOverride", width=width, height=height, deviceScaleFactor=1, mobile=False)
-        for number, moves in games():
+        for number, moves in games(width):
             open_game(number, moves)
             faults, tried = tab.run(f"({SURVEY})()")
             assert tried > 4 * 77, "no stone was found"

@@ -122,8 +122,6 @@ def an_old_stone_stays(start):
     game = start(4)
     game.throw("cobble", (8, 3))
     expect(game.heights((8, 3)), ["+16"])
-
-    # Once the cobble has gone, this point is nearer to the space behind.
     top = game.point((8, 3))
     game.click(top, "right")
     expect((game.tide(), game.heights((8, 3))), ("Tide 0", ["+8"]))

@@ -22,11 +22,12 @@ test "a stack shows just the rocks that are out of the water" {
   expect tab.count(css(".stack-of-rocks .cobble")) == 0
     and tab.count(css(".stack-of-rocks .slab")) == 1
 
-  // The slab's top is now three marks up, at 2.6 a mark, and the new cobble stands on it.
+  // The new cobble stands on the slab, whose top is three marks up in a stack of 12 that's drawn 23
+  // high.
   pick(tab, "cobble")
   throw_at(tab, 6, 3)
   lift = tab.attribute(css(".stack-of-rocks g:has(> .cobble)"), "transform") else ""
-  expect lift.starts_with("translate(0 -7.8")
+  expect lift.starts_with("translate(0 -5.75")
 }
 
 test "the pale patches are the spaces that the rock in hand can reach" {

@@ -28,7 +28,8 @@ var is_pen_down = false
 fn is_touching(event: PointerEvent) -> Bool { event.touch or (event.pen and @is_pen_down) }
 
 // Where a pointer was pressed to take a stone back. For as long as it keeps still it means the same
-// space, even once the top that it picked has gone, and it doesn't aim afresh over the news.
+// space, even once the top that it picked has gone, and it doesn't aim afresh over the news. But
+// unless it's a touch that's still down, it lets go for another space's stone or height.
 data Grip { pointer: Int, at: Point, cell: Cell }
 var grip: Grip? = none
 
@@ -46,20 +47,26 @@ fn lose_grip(event: PointerEvent) {
 fn gripped(event: PointerEvent) -> Cell? {
   held = try @grip
   is_still = held.at.gap(Point { x: event.x, y: event.y }) <= wobble
-  if held.pointer == event.id and is_still { held.cell } else { none }
+  is_on_another =
+    @camera.drawn_at(play.game.estuary, point_of(event)) is some(cell) and cell != held.cell
+  keeps_hold = is_still and (is_touching(event) or not is_on_another)
+  if held.pointer == event.id and keeps_hold { held.cell } else { none }
+}
+
+fn point_of(event: PointerEvent) -> Point {
+  @camera.from_pixel(Point { x: event.x, y: event.y }, event.width, event.height)
 }
 
 fn cell_under(event: PointerEvent) -> Cell? {
   if gripped(event) is some(cell) { return cell }
-  point = @camera.from_pixel(Point { x: event.x, y: event.y }, event.width, event.height)
-  @camera.pick(play.game.estuary, point)
+  @camera.pick(play.game.estuary, point_of(event))
 }
 
 // A finger or a pen may not have hovered, so its touch only aims, unless the aim is there already.
 fn press(event: PointerEvent) {
   hold.stop()
-  if event.pen { @is_pen_down = true }
   target = cell_under(event)
+  if event.pen { @is_pen_down = true }
   may_throw = not is_touching(event) or play.aim == target
   @armed = if event.button == 0 and may_throw { target } else { none }
   follow(event)

@@ -4,7 +4,7 @@ import ../rules/forecast { Forecast }
 import ../rules/grid { Cell, all_cells, distance }
 import ../rules/rocks { Rock }
 import ../rules/throwing { Bank }
-import ./camera { Camera, Point, mark_height }
+import ./camera { Camera, Point }
 import ./places
 import ./stones { Lump }
 import ./terrain { signed }
@@ -40,6 +40,7 @@ pub view Preview(forecast: Forecast, estuary: Estuary, camera: Camera) {
   rests = camera.middle(forecast.flight.rests)
   above = max(0, forecast.clearance)
   showing = above.clamp(1, forecast.throw.rock.height)
+  per_mark = camera.per_mark(above)
 
   <path class="arc" d="M{arc.from.svg()}Q{arc.bend.svg()} {arc.to.svg()}"/>
   if forecast.skids() { <path class="skid" d="M{arc.to.svg()}L{rests.svg()}"/> }
@@ -53,10 +54,10 @@ pub view Preview(forecast: Forecast, estuary: Estuary, camera: Camera) {
   }
   <g class="ghost-rock" class.too-low={above == 0} transform="translate({rests.svg()})">
     <ellipse class="sight" rx="37" ry="22"/>
-    <g class="body" transform="translate(0 {F64(min(0, showing - above)) * mark_height})">
-      <Lump rock={forecast.throw.rock} marks={showing}/>
+    <g class="body" transform="translate(0 {F64(min(0, showing - above)) * per_mark})">
+      <Lump rock={forecast.throw.rock} marks={showing} per_mark={per_mark}/>
     </g>
-    <g transform="translate(0 {F64(-above) * mark_height})">
+    <g transform="translate(0 {F64(-above) * per_mark})">
       <rect x="-20" y="-12" width="40" height="24" rx="12"/>
       <text>{signed(forecast.clearance)}</text>
     </g>

@@ -1,3 +1,4 @@
+import ../rules/estuary { Stone }
 import ../rules/grid { cell_at }
 import ../rules/helpers { with_middle_row }
 
@@ -11,8 +12,21 @@ test "pointing at the middle of a space picks it, unless it's on a bank" (
 
 test "pointing at the top of a tall stone picks that stone, and not the space behind it" {
   estuary = with_middle_row("3 3 3 0B 3 3 3 3 3 3 3")
-  top = Camera.wide.middle(cell_at(4, 3)).raised(12.0 * mark_height)
-  expect Camera.wide.pick(estuary, top) == cell_at(4, 3)
+  far_edge = Camera.wide.surface(estuary, cell_at(4, 3)).raised(14.0)
+  expect Camera.wide.pick(estuary, far_edge) == cell_at(4, 3)
+}
+
+test "however tall the stacks are, each one and its height lie clear of every other space's" (
+  camera: Camera,
+  stones: List<Stone>,
+) {
+  estuary = Estuary.at_low_water(List.filled(91, 9), stones.flat_map(stone => [stone; 5]))
+  for cell in all_cells().filter(cell => not cell.is_bank()) {
+    (foot, top) = (camera.middle(cell), camera.surface(estuary, cell))
+    for x in [foot.x - 31.0, foot.x + 31.0] {
+      for y in [top.y - 17.5, foot.y + 17.5] { expect camera.pick(estuary, Point { x, y }) == cell }
+    }
+  }
 }
 
 test "a pixel is measured from the picture, when the box has room to spare" {

@@ -13,9 +13,9 @@ table shape(rock: Rock) -> (F64, F64, Str) {
 }
 
 // A rock with the middle of its foot at the origin, and `marks` of its height showing.
-pub view Lump(rock: Rock, marks: Int) {
+pub view Lump(rock: Rock, marks: Int, per_mark: F64 = mark_height) {
   (foot, top, face) = shape(rock)
-  rise = F64(marks) * mark_height
+  rise = F64(marks) * per_mark
 
   <g class="lump {rock.name}">
     if rock == :slab {
@@ -39,6 +39,7 @@ pub view Stack(estuary: Estuary, cell: Cell, camera: Camera) {
     if clearance <= 0 {
       if rocks.last() is some(rock) { <g class="sunken"><Lump rock={rock} marks={1}/></g> }
     } else {
+      per_mark = camera.per_mark(clearance)
       <ellipse
         class="foam"
         class.beached={estuary.bed[cell.index()] > estuary.tide}
@@ -50,15 +51,15 @@ pub view Stack(estuary: Estuary, cell: Cell, camera: Camera) {
         top = clearance - rocks[at + 1..].sum(above => above.height)
         if top <= 0 { continue }
         showing = min(top, rock.height)
-        <g transform="translate(0 {F64(showing - top) * mark_height})">
-          <Lump rock={rock} marks={showing}/>
+        <g transform="translate(0 {F64(showing - top) * per_mark})">
+          <Lump rock={rock} marks={showing} per_mark={per_mark}/>
         </g>
       }
       <text
         class="clearance"
         class.doomed={clearance == 1}
         data-space="{cell.column},{cell.row}"
-        y={F64(-clearance) * mark_height}
+        y={F64(-clearance) * per_mark}
       >
         {signed(clearance)}
       </text>
