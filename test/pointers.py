@@ -2,6 +2,7 @@
 """Aims and throws on the built site with a mouse, a finger and a pen. A test's tab has no pen."""
 import random
 import sys
+import time
 from collections import namedtuple
 
 from chromium import open_site
@@ -10,7 +11,7 @@ from chromium import open_site
 View = namedtuple("View", "preview says_tap_again has_thrown")
 
 # First Stones' spaces, as so many across and a row from 0. LAND is outside the picture.
-NEAR, FAR, LAND = (4, 3), (8, 3), None
+NEAR, FAR, BESIDE, LAND = (4, 3), (8, 3), (1, 3), None
 
 
 class Game:
@@ -110,6 +111,27 @@ def only_a_mouse_throws_without_a_preview(game):
             game.undo()
 
 
+def a_real_double_press_beside_the_rules_only_closes_them(game):
+    """The second press is timed by a real clock, and the browser counts it as a double-click."""
+    game.points[BESIDE] = game.middle("[data-space='1,3']")
+    for pointer in ("pen", "mouse"):
+        game.tab.run("""document.querySelector("[aria-label='How to play']").click()""")
+        game.tab.wait_for("document.querySelector('dialog[open]')")
+        for count in (1, 2, 3):
+            for kind in ("mousePressed", "mouseReleased"):
+                game.send(kind, pointer, BESIDE, button="left", clickCount=count)
+            time.sleep(0.06)
+        game.expect(View(None, False, False), f"after three presses by a {pointer}")
+        assert game.tab.run("!document.querySelector('dialog') && getSelection().isCollapsed")
+        time.sleep(1.5)
+
+
+CHECKS = [
+    a_real_double_press_beside_the_rules_only_closes_them,
+    only_a_mouse_throws_without_a_preview,
+    a_pen_that_cannot_hover_aims_first,
+]
+
 with open_site() as (tab, address):
-    for check in (only_a_mouse_throws_without_a_preview, a_pen_that_cannot_hover_aims_first):
+    for check in CHECKS:
         check(Game(tab, address))

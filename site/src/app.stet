@@ -10,6 +10,7 @@ import ./journey
 import ./keys
 import ./piles { Piles }
 import ./play
+import ./presses
 import ./roster { Roster }
 import ./shelf
 import ./sound
@@ -30,6 +31,7 @@ view Page() {
 
   <main
     class="game light"
+    on.pointerup={presses.note_lift(event)}
     on.keydown={
       if @listener.press(event, keys.commands) is some(key) { keys.obey(key, event.repeat) }
     }
@@ -56,6 +58,12 @@ view Heading() {
   var is_choosing = false
   var is_learning = false
 
+  fn close_dialog() {
+    presses.ignore_repeats()
+    @is_choosing = false
+    @is_learning = false
+  }
+
   <header class="heading">
     <hgroup>
       <p>"Stones Before the Tide"</p>
@@ -79,8 +87,8 @@ view Heading() {
       </button>
     </nav>
   </header>
-  if @is_choosing { <Atlas on.close={@is_choosing = false}/> }
-  if @is_learning { <Help on.close={@is_learning = false}/> }
+  if @is_choosing { <Atlas on.close={close_dialog()}/> }
+  if @is_learning { <Help on.close={close_dialog()}/> }
 }
 
 view TideGauge(tide: Int, high_water: Int, par: Int) {
@@ -135,7 +143,13 @@ view Orders() {
     <button disabled={not play.can_undo} on.click={play.take_back()}>
       <Icon name={icons.undo_2}/><span>"Undo"</span>
     </button>
-    <button disabled={not play.can_restart} on.click={play.start_over()}>
+    <button
+      disabled={not play.can_restart}
+      on.click={
+        if play.outcome != :undecided { presses.ignore_repeats() }
+        play.start_over()
+      }
+    >
       <Icon name={icons.rotate_ccw}/><span>"Restart"</span>
     </button>
     <button
@@ -143,7 +157,10 @@ view Orders() {
       class.offer={hint.offers_move}
       aria-pressed={if not hint.offers_move { hint.is_on }}
       disabled={not hint.can_ask}
-      on.click={hint.press()}
+      on.click={
+        presses.ignore_repeats()
+        hint.press()
+      }
     >
       if hint.offers_move { "Show a move" } else { <Icon name={icons.flag}/><span>"Hint"</span> }
     </button>

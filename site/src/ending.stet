@@ -2,6 +2,7 @@
 import router
 import ./journey
 import ./play
+import ./presses
 import ./rules/records
 import ./stars { Stars }
 import ./words
@@ -26,6 +27,19 @@ view Card(children: view()) {
   </section>
 }
 
+// Each of a card's buttons closes it, and uncovers the water.
+view Choice(on.choose, children: view(), ...button) {
+  <button
+    ...
+    on.click={
+      presses.ignore_repeats()
+      on.choose()
+    }
+  >
+    children()
+  </button>
+}
+
 view Safe(throws: Int, par: Int) {
   is_helped = play.current.is_helped
   best = journey.best(play.place)
@@ -41,14 +55,14 @@ view Safe(throws: Int, par: Int) {
       <p>{words.score(throws, par, best else throws)}</p>
     }
     <footer>
-      <button on.click={play.start_over()}>"Play again"</button>
-      <button
+      <Choice on.choose={play.start_over()}>"Play again"</Choice>
+      <Choice
         class="primary"
         autofocus
-        on.click={router.push(journey.place_after(play.place).link())}
+        on.choose={router.push(journey.place_after(play.place).link())}
       >
         "Next estuary"
-      </button>
+      </Choice>
     </footer>
   </Card>
 }
@@ -61,9 +75,9 @@ view Stranded() {
       "{words.names(play.game.walkers_on(:sandbank))} will have to wait for the ferry."
     </p>
     <footer>
-      <button on.click={play.take_back()}>"Undo last move"</button>
-      <button on.click={hint.go_back()}>"Go back"</button>
-      <button class="primary" autofocus on.click={play.start_over()}>"Try again"</button>
+      <Choice on.choose={play.take_back()}>"Undo last move"</Choice>
+      <Choice on.choose={hint.go_back()}>"Go back"</Choice>
+      <Choice class="primary" autofocus on.choose={play.start_over()}>"Try again"</Choice>
     </footer>
   </Card>
 }

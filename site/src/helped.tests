@@ -1,7 +1,8 @@
 // The move that a hint shows, and what becomes of a game that's had that help.
 import test_tabs { BrowserTab, css, wait }
 import ./helpers {
-  aim_at, ask, call_crossing, listed, news, open, pick, play_solution, show_a_move, throw_at, tide,
+  aim_at, ask, call_crossing, listed, news, open, pause, pick, play_solution, show_a_move, throw_at,
+  tide,
 }
 import ./rules/levels
 
@@ -36,6 +37,7 @@ test "a second press shows a throw and a third hides it, and neither changes the
 
   aim_at(tab, 2, 5)
   expect tab.attribute(css(".flag"), "data-flag") == "4,1" and news(tab).starts_with("The boulder")
+  pause()
   tab.click("Hint")
   expect tab.count(css(".flag")) == 0 and position(tab) == start and tab.is_disabled("Undo")
 }
@@ -44,7 +46,12 @@ test "a throw that's shown while another is in the air keeps the news once that 
   tab = open()
   aim_at(tab, 4, 3)
   tab.press("enter")
-  told = show_a_move(tab)
+  for _ in 0..2 {
+    tab.press("h")
+    wait(50ms)
+  }
+
+  told = news(tab)
   expect told.starts_with("Throw a cobble") and tide(tab) == "Tide 0"
   wait(2s)
   expect news(tab) == told and tab.count(css(".flag, .ghost-rock")) == 2

@@ -103,10 +103,13 @@ pub fn play_solution(tab: BrowserTab, level: Level) {
   call_crossing(tab)
 }
 
+// After a click on Hint, or one that closes something, another in the same place needs this first.
+pub fn pause() { wait(1s) }
+
 // Presses Hint, and gives the news once there's been time to think.
 pub fn ask(tab: BrowserTab) -> Text {
   tab.click("Hint")
-  wait(50ms)
+  pause()
   news(tab)
 }
 
@@ -116,6 +119,7 @@ pub fn listed(tab: BrowserTab, number: Int) -> (Text, Int) {
   entry = ".atlas li:nth-child({number})"
   found = (tab.texts(css("{entry} small")).join(""), tab.count(css("{entry} .earned")))
   tab.click("Close")
+  pause()
   found
 }
 
@@ -123,5 +127,6 @@ pub fn listed(tab: BrowserTab, number: Int) -> (Text, Int) {
 pub fn show_a_move(tab: BrowserTab) -> Text {
   _ = ask(tab)
   tab.click("Show a move")
+  pause()
   news(tab)
 }

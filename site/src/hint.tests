@@ -52,7 +52,9 @@ test "a hint counts a rock that's still in the air" {
   tab = open()
   aim_at(tab, 4, 3)
   tab.press("enter")
-  expect ask(tab) == "This can be won in 1 more throw." and tide(tab) == "Tide 0"
+  tab.click("Hint")
+  wait(50ms)
+  expect news(tab) == "This can be won in 1 more throw." and tide(tab) == "Tide 0"
   wait(2s)
   expect news(tab) == "This can be won in 1 more throw." and tide(tab) == "Tide 1"
 }

@@ -1,6 +1,6 @@
 // What shows on an upright screen, without scrolling.
 import test_tabs { BrowserTab, css, wait }
-import ./helpers { news, open_phone, tap_space, tide, touch_space }
+import ./helpers { news, open_phone, pause, tap_space, tide, touch_space }
 import ./rules/grid { all_cells }
 import ./rules/levels
 import ./rules/throwing { all_hands }
@@ -144,7 +144,7 @@ test "at 360 by 640, the hints win Spring Tide in nine throws, with no scrolling
   var left = 9, has_called = false
   while left > 0 {
     tab.tap("Hint")
-    wait(50ms)
+    pause()
     expect news(tab)
       == "This can be won in {left} more {if left == 1 { "throw" } else { "throws" }}."
     expect_on_screen(tab, "button", 360, 640)
@@ -161,6 +161,7 @@ test "at 360 by 640, the hints win Spring Tide in nine throws, with no scrolling
       left -= 1
     } else {
       expect news(tab) == "Call the crossing. Uncle will cross."
+      pause()
       tab.tap("Call the crossing")
       has_called = true
     }
@@ -183,13 +184,14 @@ test "on any upright screen, Go back fits beside the longest news, and doesn't m
     tab.resize(width, height)
     picture = tab.bounding_box(css("#estuary"))
     tab.tap("Hint")
-    wait(50ms)
+    pause()
     tap_space(tab, 11, 1)
     expect tab.is_visible("Go back") and news(tab).ends_with("would be cut off.")
     expect tab.bounding_box(css("#estuary")) == picture
     expect_on_screen(tab, "button", width, height)
     expect_news_fits(tab)
     tab.tap("Hint")
+    pause()
   }
 }
 
