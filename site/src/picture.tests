@@ -92,3 +92,25 @@ test "a ring is dashed where the rock in hand would skid past, or fall short" {
   pick(tab, "boulder")
   expect is_solid(tab, "4,1") and not is_solid(tab, "4,0")
 }
+
+test "a space that's no farther across has a ring, if a stone there leads on to the shore" {
+  tab = open("/?estuary=6")
+  tab.click(css(".member.mom"))
+  pick(tab, "cobble")
+  expect tab.count(css(".next-step.mom")) == 20 and is_solid(tab, "6,4") and is_solid(tab, "6,5")
+}
+
+test "a space has a ring if a stone there leads on to an old one" {
+  tab = open("/?wild=20270120")
+  pick(tab, "cobble")
+  expect tab.count(css(".next-step.pip")) == 8
+  for space in ["2,2", "2,3", "2,4", "3,4", "3,5", "3,6", "4,5", "4,6"] {
+    expect is_solid(tab, space)
+  }
+}
+
+test "a space has no ring if a stone there leads only where the walker can get already" {
+  tab = open("/?estuary=1")
+  expect tab.count(css(".next-step.pip")) == 11
+  expect [0, 1, 2].all(column => tab.count(css("[data-ring^='{column},']")) == 0)
+}
