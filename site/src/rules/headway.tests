@@ -53,7 +53,7 @@ test "the rings are just where a thrown stone gets a walker farther than a waste
   // A stone on the sandbank raises the tide, and helps nobody.
   in_vain = reach_after_throw(estuary, cell_at(0, 0), walker.stride)
   expect next_steps(estuary, walker.stride) == all_cells().filter(
-    cell => in_vain.all(other => other.column < cell.column)
-      and reach_after_throw(estuary, cell, walker.stride).has(cell)
+    cell => reach_after_throw(estuary, cell, walker.stride)
+      .any(end => in_vain.all(other => other.column < end.column))
   )
 }
