@@ -39,9 +39,8 @@ pub fn next_steps(estuary: Estuary, stride: Int) -> List<Cell> {
   }
 
   lasting = lasting_footholds(estuary)
-  reached = within_reach(lasting, stride)
-  farthest = reached.map(cell => cell.column).max() else panic("the sandbank is always in reach")
-  all_cells().filter(cell => cell.column > farthest and is_a_step_from(reached, cell, stride))
+  without = farthest(lasting, stride)
+  all_cells().filter(cell => farthest((copy lasting) + [cell], stride) > without)
 }
 
 // The spaces where some throw of this rock would rest, and stand dry once the tide has risen for
@@ -61,12 +60,83 @@ pub fn dry_rests(estuary: Estuary, hand: Hand) -> List<Cell> {
     .filter(cell => estuary.clearance(cell) + hand.rock.height > 1)
 }
 
+fn farthest(footholds: [Cell], stride: Int) -> Int {
+  claim any cell: Cell {
+    can_get_to(cell, footholds, stride) and cell.column == result
+  }
+
+  claim every cell: Cell {
+    if can_get_to(cell, footholds, stride) { cell.column <= result }
+  }
+
+  within_reach(footholds, stride).map(cell => cell.column).max()
+    else panic("the sandbank is always in reach")
+}
+
 fn within_reach(footholds: [Cell], stride: Int) -> List<Cell> {
+  claim every cell: Cell { result.has(cell) == can_get_to(cell, footholds, stride) }
+
   var reached = footholds.filter(cell => cell.is_sandbank())
+  prove every cell in reached { gets_to(cell, 0, footholds, stride) }
   loop {
-    more = footholds.filter(cell => is_a_step_from(reached, cell, stride))
-    if more.size == reached.size { return reached }
-    reached = more
+    invariant every cell in reached { can_get_to(cell, footholds, stride) }
+    invariant every cell in footholds {
+      if cell.is_sandbank() { reached.has(cell) }
+    }
+
+    more = footholds.filter(cell => not reached.has(cell) and is_a_step_from(reached, cell, stride))
+    if more.is_empty() {
+      prove every cell: Cell {
+        every steps: Steps {
+          if gets_to(cell, steps.count, footholds, stride) { reached.has(cell) }
+        }
+      } by {
+        stays_within(reached, cell, steps.count, footholds, stride)
+      }
+
+      return reached
+    }
+
+    prove every cell in more {
+      every from in reached {
+        every steps: Steps {
+          if distance(from, cell) <= stride and gets_to(from, steps.count, footholds, stride) {
+            can_get_to(cell, footholds, stride)
+          }
+        }
+      }
+    } by {
+      steps_on(from, cell, steps, footholds, stride)
+    }
+
+    reached.extend(more)
+  }
+}
+
+proof fn steps_on(from: Cell, to: Cell, steps: Steps, footholds: [Cell], stride: Int) {
+  require gets_to(from, steps.count, footholds, stride)
+  require footholds.has(to) and distance(from, to) <= stride
+  claim can_get_to(to, footholds, stride)
+
+  spec next = Steps { count: max(0, steps.count) + 1 }
+  prove gets_to(from, next.count - 1, footholds, stride)
+  prove gets_to(to, next.count, footholds, stride)
+}
+
+// If no step leads out of the spaces that have been reached, no walk does.
+proof fn stays_within(reached: [Cell], cell: Cell, steps: Int, footholds: [Cell], stride: Int) {
+  require every next in footholds {
+    if next.is_sandbank() or is_a_step_from(reached, next, stride) { reached.has(next) }
+  }
+
+  claim if gets_to(cell, steps, footholds, stride) { reached.has(cell) }
+
+  if steps > 0 {
+    prove every from: Cell {
+      if gets_to(from, steps - 1, footholds, stride) { reached.has(from) }
+    } by {
+      stays_within(reached, from, steps - 1, footholds, stride)
+    }
   }
 }
 
