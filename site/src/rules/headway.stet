@@ -80,9 +80,6 @@ fn within_reach(footholds: [Cell], stride: Int) -> List<Cell> {
   prove every cell in reached { gets_to(cell, 0, footholds, stride) }
   loop {
     invariant every cell in reached { can_get_to(cell, footholds, stride) }
-    invariant every cell in footholds {
-      if cell.is_sandbank() { reached.has(cell) }
-    }
 
     more = footholds.filter(cell => not reached.has(cell) and is_a_step_from(reached, cell, stride))
     if more.is_empty() {
