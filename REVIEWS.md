@@ -1,5 +1,8 @@
 # Reviews
 
+The three bugs below have been fixed, and so have the double-click on Hint and the second tap on
+Restart. The owner has let the other choices stand, as README.md gives them.
+
 ## 2027-01-09, at bebb3cf
 
 One bug was found. Spaces are named as the page reads them out.
