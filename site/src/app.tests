@@ -1,6 +1,8 @@
 import test_tabs { BrowserTab, css, open_blank_tab, open_tab, role, wait }
-import ./helpers { aim_at, call_crossing, height_at, news, open, play_solution, throw_at, tide }
-import ./rules/levels
+import ./helpers {
+  aim_at, bridge_first_stones, height_at, lose_first_stones, news, open, throw_at, tide,
+  win_first_stones,
+}
 
 with test_tabs
 
@@ -88,7 +90,7 @@ test "on a small phone that's on its side, the result's buttons aren't cut off" 
   set_time_limit(120s)
   tab = open()
   tab.set_reduced_motion(true)
-  play_solution(tab, levels.all[0])
+  win_first_stones(tab)
   tab.resize(568, 320)
   wait(1s)
   (stage, button) = (tab.bounding_box(css(".stage")), tab.bounding_box("Next estuary"))
@@ -128,12 +130,9 @@ test "on any window, every control, the news and the result lie inside their fra
   tab.resize(1280, 760)
   match showing {
     :aiming => aim_at(tab, 11, 6)
-    :ready => for column in [4, 8] { throw_at(tab, column, 3) }
-    :won => play_solution(tab, levels.all[0])
-    :lost => {
-      for _ in 0..4 { throw_at(tab, 1, 0) }
-      call_crossing(tab)
-    }
+    :ready => bridge_first_stones(tab)
+    :won => win_first_stones(tab)
+    :lost => lose_first_stones(tab)
   }
 
   for (width, height) in windows {
@@ -153,7 +152,7 @@ test "a game plays through with the sound on, and it stays off once it's been tu
   tab = open_tab("/")
   tab.set_frame_rate(10)
   expect tab.attribute(css("[aria-label=Sound]"), "aria-pressed") == "true"
-  play_solution(tab, levels.all[0])
+  win_first_stones(tab)
   expect tab.is_visible("Home and dry!") and tab.browser_messages().is_empty()
   tab.click("Sound")
   tab.reload()

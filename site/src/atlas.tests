@@ -1,6 +1,6 @@
 import test_tabs { css, open_blank_tab, role }
 import time
-import ./helpers { open, play_solution, throw_at, tide }
+import ./helpers { open, play_solution, results_key, throw_at, tide }
 import ./rules/wild
 
 with test_tabs
@@ -36,7 +36,7 @@ test "a wild estuary is the same for anyone who has its address, and keeps its o
   expect tab.texts(css("h1")) == [wild.level(42).title]
   play_solution(tab, wild.level(42))
   expect tab.is_visible(role(:img, "3 of 3 stars"))
-  expect (tab.stored(:local, "stones-before-the-tide") else "").contains("wild=42")
+  expect (tab.stored(:local, results_key) else "").contains("wild=42")
   tab.click("Next estuary")
   expect tab.address().contains("?wild=")
     and not tab.address().ends_with("=42")
@@ -55,7 +55,7 @@ test "today's tide is numbered by the date" {
 test "once every charted estuary has been crossed, a bare address leads to today's" {
   tab = open()
   best = List.filled_by(9, at => "\"estuary={at + 1}\":9").join(",")
-  tab.store(:local, "stones-before-the-tide", "\{\"best\":\{{best}}}")
+  tab.store(:local, results_key, "\{\"best\":\{{best}}}")
   tab.visit("/")
   expect tab.address().contains("?wild=2027")
 }

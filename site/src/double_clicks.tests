@@ -1,17 +1,15 @@
 // A second press, where the first closed something or asked for a hint.
 import random
 import test_tabs { BrowserTab, css, role, wait }
-import ./helpers { call_crossing, choose, news, open, open_phone, pick, throw_at, tide }
+import ./helpers {
+  choose, first_stones_key, kept_cobble, kept_game, lose_first_stones, news, open, open_phone,
+  throw_at, tide, win_first_stones, within,
+}
 import ./scene/camera { Point }
 
 with test_tabs
 
 const gaps = [60ms, 150ms, 300ms]
-
-fn within(tab: BrowserTab, target: Str, across: F64 = 0.5, down: F64 = 0.5) -> Point {
-  box = tab.bounding_box(target)
-  Point { x: box.x + box.width * across, y: box.y + box.height * down }
-}
 
 // Takes the mouse to a pixel of the window, whatever is there, or puts a finger down on it.
 fn reach(tab: BrowserTab, pixel: Point, by_touch: Bool) {
@@ -42,11 +40,6 @@ fn press_twice(tab: BrowserTab, pixel: Point, gap: Duration, by_touch: Bool = fa
   wait(2s)
 }
 
-fn win_first_stones(tab: BrowserTab) {
-  for column in [4, 8] { throw_at(tab, column, 3) }
-  call_crossing(tab)
-}
-
 test "a double-click on Next estuary throws nothing, and a later click there does" {
   set_time_limit(120s)
   tab = open()
@@ -64,8 +57,7 @@ test "a double-click on Go back or Try again throws nothing" {
   set_time_limit(120s)
   (button, left) = each(("Go back", "Tide 2"), ("Try again", "Tide 0"))
   tab = open()
-  for _ in 0..4 { throw_at(tab, 1, 0) }
-  call_crossing(tab)
+  lose_first_stones(tab)
   press_twice(tab, within(tab, button), each(gaps))
   expect tide(tab) == left
 }
@@ -113,21 +105,15 @@ test "a double-click on Hint costs no star, but a quick second H shows a move" {
 
 type Setting = won | lost | list | rules | playing | hinted
 
-const game_key = "stones-before-the-tide-game/estuary=1"
-
-fn cobble_at(column: Int, row: Int) -> Text {
-  `{"throw":{"from":"sandbank","rock":"cobble","aim":` + "\{\"column\":{column},\"row\":{row}}}}"
-}
-
 // Opens First Stones with a game in it, so that Undo and Restart have something to lose.
 fn set_up(tab: BrowserTab, setting: Setting) {
-  moves = match setting {
-    :won => "{cobble_at(4, 3)},{cobble_at(8, 3)}"
-    :lost => List.filled(4, cobble_at(1, 0)).join(",")
-    else => cobble_at(4, 3)
+  moves: List<Text> = match setting {
+    :won => [kept_cobble(4, 3), kept_cobble(8, 3)]
+    :lost => List.filled(4, kept_cobble(1, 0))
+    else => [kept_cobble(4, 3)]
   }
 
-  tab.store(:local, game_key, `{"serial":1,"moves":[` + moves + "]}")
+  tab.store(:local, first_stones_key, kept_game(moves))
   tab.visit("/?estuary=1")
   match setting {
     :won | :lost => tab.press("c")
@@ -153,7 +139,11 @@ fn controls(setting: Setting) -> List<Text?> {
 }
 
 fn all_that_shows(tab: BrowserTab) -> (Text, Text?, List<Text>) {
-  (tab.screen(), tab.stored(:local, game_key), tab.texts(css("#estuary:focus, button:focus")))
+  (
+    tab.screen(),
+    tab.stored(:local, first_stones_key),
+    tab.texts(css("#estuary:focus, button:focus")),
+  )
 }
 
 test "whatever was closed or asked, a second press near it changes nothing, however long it's held" {

@@ -1,21 +1,17 @@
 import test_tabs { BrowserTab, css, role, wait }
-import ./helpers { aim_at, call_crossing, open, play_solution, throw_at, tide }
+import ./helpers {
+  aim_at, bridge_first_stones, call_crossing, open, play_solution, results_key, tide, waste_rocks,
+  win_first_stones,
+}
 import ./rules/levels
 
 with test_tabs
-
-fn win_first(tab: BrowserTab, wasted: Int) {
-  for _ in 0..wasted { throw_at(tab, 1, 0) }
-  throw_at(tab, 4, 3)
-  throw_at(tab, 8, 3)
-  call_crossing(tab)
-}
 
 fn verdict(tab: BrowserTab) -> Text { tab.texts(css(".ending p")).join("") }
 
 test "a crossing in par earns three stars, and leads to the next estuary" {
   tab = open()
-  win_first(tab, 0)
+  win_first_stones(tab)
   expect verdict(tab) == "Everyone crossed after 2 throws, which is right on par."
   expect tab.is_visible(role(:img, "3 of 3 stars"))
   tab.click("Next estuary")
@@ -27,10 +23,12 @@ test "a crossing in par earns three stars, and leads to the next estuary" {
 
 test "the best result outlasts a worse one, and a reload" {
   tab = open()
-  win_first(tab, 1)
+  waste_rocks(tab, 1)
+  win_first_stones(tab)
   expect tab.is_visible(role(:img, "2 of 3 stars"))
   tab.click("Play again")
-  win_first(tab, 2)
+  waste_rocks(tab, 2)
+  win_first_stones(tab)
   expect verdict(tab) == "Everyone crossed after 4 throws, which is 2 over par. Your best is 3."
   expect tab.is_visible(role(:img, "1 of 3 stars"))
 
@@ -42,12 +40,12 @@ test "the best result outlasts a worse one, and a reload" {
 
 test "when the rocks run out, those who can still cross, and the rest are cut off" {
   tab = open()
-  for _ in 0..4 { throw_at(tab, 1, 0) }
+  waste_rocks(tab, 4)
   expect verdict(tab) == ""
   call_crossing(tab)
   expect verdict(tab)
     == "There's no rock left that anyone can throw, so Pip and Gran will have to wait for the ferry."
-  expect tab.count(css(".ferry")) == 1 and tab.stored(:local, "stones-before-the-tide") is none
+  expect tab.count(css(".ferry")) == 1 and tab.stored(:local, results_key) is none
   tab.click("Undo last move")
   expect verdict(tab) == "" and tide(tab) == "Tide 4"
 }
@@ -56,8 +54,7 @@ test "a win is kept under its own estuary, even if another is opened while the f
   tab = open("/?estuary=2")
   tab.click("Estuaries")
   tab.click(css(".atlas li:nth-child(1) a"))
-  throw_at(tab, 4, 3)
-  throw_at(tab, 8, 3)
+  bridge_first_stones(tab)
   tab.click("Call the crossing")
   tab.back()
   wait(8s)
@@ -75,7 +72,7 @@ test "nothing more can be thrown once everyone is ashore" {
 test "holding Space on the last throw doesn't wipe the game before it can be taken back" {
   tab = open()
   call_crossing(tab)
-  for _ in 0..3 { throw_at(tab, 1, 0) }
+  waste_rocks(tab, 3)
   aim_at(tab, 1, 0)
   tab.key_down("space")
   wait(2s)
@@ -91,16 +88,15 @@ fn get_ready_for(tab: BrowserTab, last: LastMove) {
   match last {
     :losing_throw => {
       call_crossing(tab)
-      for _ in 0..3 { throw_at(tab, 1, 0) }
+      waste_rocks(tab, 3)
       aim_at(tab, 1, 0)
     }
     :losing_call => {
-      for _ in 0..4 { throw_at(tab, 1, 0) }
+      waste_rocks(tab, 4)
       tab.focus("Call the crossing")
     }
     :winning_call => {
-      throw_at(tab, 4, 3)
-      throw_at(tab, 8, 3)
+      bridge_first_stones(tab)
       tab.focus("Call the crossing")
     }
   }

@@ -1,24 +1,18 @@
 // The move that a hint shows, and what becomes of a game that's had that help.
 import test_tabs { BrowserTab, css, wait }
 import ./helpers {
-  aim_at, ask, call_crossing, listed, news, open, pause, pick, play_solution, show_a_move, throw_at,
-  tide,
+  aim_at, ask, call_crossing, first_stones_key, kept_cobble, kept_game, listed, news, open, pause,
+  pick, play_solution, results_key, show_a_move, throw_at, tide, waste_rocks, win_first_stones,
 }
 import ./rules/levels
 
 with test_tabs
 
-const results = "stones-before-the-tide"
-const first_game = "stones-before-the-tide-game/estuary=1"
-const cobble = `{"throw":{"from":"sandbank","rock":"cobble","aim":{"column":4,"row":3}}}`
-const old_game = `{"serial":1,"moves":[` + cobble + "]}"
-
 fn in_hand(tab: BrowserTab) -> Text? { tab.attribute(css(".rock[aria-pressed=true]"), "data-rock") }
 fn ghost(tab: BrowserTab) -> Text? { tab.attribute(css(".ghost-rock"), "transform") }
 
-fn card(tab: BrowserTab) -> (Text, Int) {
-  (tab.texts(css(".ending p")).join(""), tab.count(css(".ending .earned")))
-}
+fn stars(tab: BrowserTab) -> Int { tab.count(css(".ending .earned")) }
+fn card(tab: BrowserTab) -> (Text, Int) { (tab.texts(css(".ending p")).join(""), stars(tab)) }
 
 fn position(tab: BrowserTab) -> List<Text> {
   tab.texts(css("[data-space], .gauge strong, .rock .left, .member .state"))
@@ -103,54 +97,52 @@ fn follow_hints(tab: BrowserTab) {
 
 test "the hints may beat par, but don't beat a best" {
   tab = open("/?wild=2")
-  tab.store(:local, results, `{"best":{"wild=2":7}}`)
+  tab.store(:local, results_key, `{"best":{"wild=2":7}}`)
   expect tab.has_text(css(".gauge"), "par 7") and ask(tab) == "This can be won in 5 more throws."
   tab.reload()
   follow_hints(tab)
   expect tide(tab) == "Tide 5"
   expect card(tab) == ("Everyone crossed after 5 throws, with help. Your best is 7.", 1)
-  expect tab.stored(:local, results) == `{"best":{"wild=2":7},"helped":["wild=2"]}`
+  expect tab.stored(:local, results_key) == `{"best":{"wild=2":7},"helped":["wild=2"]}`
 }
 
 test "a helped win counts as a crossing, and the list shows a best if there is one" {
   tab = open()
   has_best = each(false, true)
-  if has_best { tab.store(:local, results, `{"best":{"estuary=1":3}}`) }
+  if has_best { tab.store(:local, results_key, `{"best":{"estuary=1":3}}`) }
   follow_hints(tab)
   tab.visit("/")
   expect tab.texts(css("h1")) == ["Heavy Going"]
   expect listed(tab, 1) == if has_best { ("Best 3 · par 2", 2) } else { ("With help · par 2", 1) }
 }
 
-// Finishes First Stones in par, from its start or from a cobble at 4 across, and gives the stars.
-fn finish_first(tab: BrowserTab) -> Int {
-  if tide(tab) == "Tide 0" { throw_at(tab, 4, 3) }
-  throw_at(tab, 8, 3)
-  call_crossing(tab)
-  card(tab).1
-}
-
 test "Undo and Go back leave a game helped, even back to its start" {
   tab = open()
   _ = show_a_move(tab)
-  for _ in 0..3 { throw_at(tab, 1, 0) }
+  waste_rocks(tab, 3)
   _ = ask(tab)
   for button in ["Go back", "Undo", "Undo"] { tab.click(button) }
-  expect finish_first(tab) == 1 and tide(tab) == "Tide 2"
+  win_first_stones(tab)
+  expect stars(tab) == 1 and tide(tab) == "Tide 2"
 }
 
 test "a helped game with no moves starts afresh by Restart, or by a reload" {
   tab = open()
   _ = show_a_move(tab)
   if each(false, true) { tab.click("Restart") } else { tab.reload() }
-  expect tab.is_disabled("Restart") and tab.count(css(".flag")) == 0 and finish_first(tab) == 3
+  expect tab.is_disabled("Restart") and tab.count(css(".flag")) == 0
+  win_first_stones(tab)
+  expect stars(tab) == 3
 }
 
 test "a game that was kept before there was help isn't helped" {
   tab = open()
-  tab.store(:local, first_game, old_game)
+  tab.store(:local, first_stones_key, kept_game([kept_cobble(4, 3)]))
   tab.reload()
-  expect tide(tab) == "Tide 1" and finish_first(tab) == 3
+  expect tide(tab) == "Tide 1"
+  throw_at(tab, 8, 3)
+  call_crossing(tab)
+  expect stars(tab) == 3
 }
 
 test "holding H down doesn't show a move" {
@@ -159,7 +151,9 @@ test "holding H down doesn't show a move" {
   wait(500ms)
   tab.key_repeat("h")
   tab.key_up("h")
-  expect tab.is_visible("Show a move") and finish_first(tab) == 3
+  expect tab.is_visible("Show a move")
+  win_first_stones(tab)
+  expect stars(tab) == 3
 }
 
 test "showing a move isn't playing, so it leaves the order of games, and another tab's game" {
@@ -167,17 +161,18 @@ test "showing a move isn't playing, so it leaves the order of games, and another
   throw_at(one, 4, 3)
   throw_at(two, 8, 3)
   throw_at(open("/?estuary=2"), 2, 2)
-  kept = two.stored(:local, first_game) else panic("no game was kept")
+  kept = two.stored(:local, first_stones_key) else panic("no game was kept")
   _ = show_a_move(one)
-  expect one.stored(:local, first_game) == kept
+  expect one.stored(:local, first_stones_key) == kept
   _ = show_a_move(two)
-  expect two.stored(:local, first_game) == kept.replace("false", "true") and kept.contains("false")
+  expect two.stored(:local, first_stones_key) == kept.replace("false", "true")
+    and kept.contains("false")
 }
 
 test "if its help can't be stored, a game doesn't come back unhelped" {
   tab = open()
   throw_at(tab, 4, 3)
-  tab.store(:local, first_game, old_game)
+  tab.store(:local, first_stones_key, kept_game([kept_cobble(4, 3)]))
   tab.set_storage_full(true)
   _ = show_a_move(tab)
   tab.reload()

@@ -2,7 +2,7 @@
 import test_tabs { BrowserTab, css, open_blank_tab, wait }
 import ./rules/grid { Column, Row, cell_at }
 import ./rules/level { Level }
-import ./scene/camera { Camera }
+import ./scene/camera { Camera, Point }
 
 // The sound is off, since a test that makes any has to run in Chromium.
 pub fn open(address: Str = "/") -> BrowserTab {
@@ -77,9 +77,30 @@ pub fn choose(tab: BrowserTab, number: Int) {
   tab.click(css(".atlas li:nth-child({number}) a"))
 }
 
-pub fn call_crossing(tab: BrowserTab) {
+// Any crossing is over in eight seconds.
+pub fn call_crossing(tab: BrowserTab, watch: Duration = 8s) {
   tab.click("Call the crossing")
-  wait(8s)
+  wait(watch)
+}
+
+// In First Stones, these two cobbles give everyone a route.
+pub fn bridge_first_stones(tab: BrowserTab) {
+  for column in [4, 8] { throw_at(tab, column, 3) }
+}
+
+pub fn win_first_stones(tab: BrowserTab, watch: Duration = 8s) {
+  bridge_first_stones(tab)
+  call_crossing(tab, watch: watch)
+}
+
+// Throws into a corner, which helps nobody.
+pub fn waste_rocks(tab: BrowserTab, count: Int) {
+  for _ in 0..count { throw_at(tab, 1, 0) }
+}
+
+pub fn lose_first_stones(tab: BrowserTab) {
+  waste_rocks(tab, 4)
+  call_crossing(tab)
 }
 
 pub fn height_at(tab: BrowserTab, column: Column, row: Row) -> Text {
@@ -130,3 +151,25 @@ pub fn show_a_move(tab: BrowserTab) -> Text {
   pause()
   news(tab)
 }
+
+// The pixel that's so far across and down something, from 0 at its top left corner to 1.
+pub fn within(tab: BrowserTab, target: Str, across: F64 = 0.5, down: F64 = 0.5) -> Point {
+  box = tab.bounding_box(target)
+  Point { x: box.x + box.width * across, y: box.y + box.height * down }
+}
+
+// What players' browsers already hold. It's spelled out, and takes nothing from the page's code, so
+// that a change to a stored form fails a test.
+pub const results_key = "stones-before-the-tide"
+pub const first_stones_key = game_key("estuary=1")
+
+pub fn game_key(estuary: Str) -> Text { "stones-before-the-tide-game/{estuary}" }
+
+pub fn kept_cobble(column: Int, row: Int) -> Text {
+  `{"throw":{"from":"sandbank","rock":"cobble","aim":{"column":COLUMN,"row":ROW}}}`
+    .replace("COLUMN", "{column}")
+    .replace("ROW", "{row}")
+}
+
+// It has no "is_helped", like a game that was kept before there was help.
+pub fn kept_game(moves: [Text]) -> Text { `{"serial":1,"moves":[` + moves.join(",") + "]}" }

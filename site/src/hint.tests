@@ -1,6 +1,7 @@
 import test_tabs { css, role, wait }
 import ./helpers {
-  aim_at, ask, call_crossing, choose, height_at, listed, news, open, throw_at, tide,
+  aim_at, ask, call_crossing, choose, height_at, listed, lose_first_stones, news, open, throw_at,
+  tide,
 }
 
 with test_tabs
@@ -94,8 +95,7 @@ test "a second press in a lost game hides the hint, and its button" {
 
 test "a family that's cut off can go back, whether or not a hint has said how far" {
   tab = open()
-  for _ in 0..4 { throw_at(tab, 1, 0) }
-  call_crossing(tab)
+  lose_first_stones(tab)
   expect tab.is_visible("Cut off by the tide") and not tab.screen().contains("moves")
   if each(false, true) { expect ask(tab) == "This can't be won now. Go back 3 moves." }
   tab.click("Go back")
@@ -107,8 +107,7 @@ test "a family that's cut off can go back, whether or not a hint has said how fa
 
 test "an Undo cancels a Go back that's still being worked out" {
   tab = open()
-  for _ in 0..4 { throw_at(tab, 1, 0) }
-  call_crossing(tab)
+  lose_first_stones(tab)
   tab.click("Go back")
   expect news(tab) == "Thinking…"
   tab.press("u")

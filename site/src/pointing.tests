@@ -1,6 +1,6 @@
 // Pointing at stones that stand high, and at the heights behind them.
 import test_tabs { BrowserTab, css, wait }
-import ./helpers { height_at, news, open, open_phone, pick, throw_at, tide }
+import ./helpers { height_at, news, open, open_phone, pick, throw_at, tide, within }
 import ./rules/grid { Column, Row }
 import ./scene/camera { Point }
 
@@ -8,14 +8,8 @@ with test_tabs
 
 fn label(column: Column, row: Row) -> Text { "[data-space='{column},{row}']" }
 
-// The pixel that's so far down the middle of something, from 0 at its top to 1 at its bottom.
-fn down_middle(tab: BrowserTab, selector: Str, part: F64) -> Point {
-  box = tab.bounding_box(css(selector))
-  Point { x: box.x + box.width / 2.0, y: box.y + box.height * part }
-}
-
 fn on_stack(tab: BrowserTab, column: Column, row: Row, piece: Str, part: F64) -> Point {
-  down_middle(tab, ".stack-of-rocks:has({label(column, row)}) {piece}", part)
+  within(tab, css(".stack-of-rocks:has({label(column, row)}) {piece}"), down: part)
 }
 
 fn expect_uncovered(tab: BrowserTab, column: Column, row: Row) {
@@ -51,7 +45,7 @@ test "a stacked cobble and the one behind it can each be read, and each be taken
     expect_uncovered(tab, 2, 3)
     expect_uncovered(tab, 2, 2)
     if piece.is_empty() {
-      take_back_at(tab, down_middle(tab, label(2, 2), part), by_touch)
+      take_back_at(tab, within(tab, css(label(2, 2)), down: part), by_touch)
       expect [tide(tab), height_at(tab, 2, 3), height_at(tab, 2, 2)] == ["Tide 2", "+26", "−2"]
     } else {
       take_back_at(tab, on_stack(tab, 2, 3, ".cobble {piece}", part), by_touch)
@@ -98,7 +92,7 @@ test "the height behind a stack of three can be read, and a click on it throws t
   for _ in 0..3 { throw_at(tab, 4, 3) }
   expect [height_at(tab, 4, 3), height_at(tab, 4, 2)] == ["+22", "−6"]
   expect_uncovered(tab, 4, 2)
-  pixel = down_middle(tab, label(4, 2), 0.5)
+  pixel = within(tab, css(label(4, 2)))
   tab.point_at(css(".game"), pixel.x, pixel.y)
   tab.pointer_down()
   tab.pointer_up()

@@ -1,5 +1,8 @@
 import test_tabs { BrowserTab, css, role, wait }
-import ./helpers { aim_at, call_crossing, choose, height_at, news, open, pick, throw_at, tide }
+import ./helpers {
+  aim_at, call_crossing, choose, first_stones_key, game_key, height_at, kept_cobble, kept_game,
+  lose_first_stones, news, open, pick, results_key, throw_at, tide, win_first_stones,
+}
 
 with test_tabs
 
@@ -60,13 +63,6 @@ test "a rock that was in the air comes back where it lands, with nothing to wait
   expect tide(tab) == "Tide 2"
 }
 
-fn call_a_win(tab: BrowserTab) {
-  throw_at(tab, 4, 3)
-  throw_at(tab, 8, 3)
-  tab.click("Call the crossing")
-  wait(500ms)
-}
-
 fn first_best(tab: BrowserTab) -> Text {
   tab.click("Estuaries")
   best = tab.texts(css(".atlas small"))[0]
@@ -76,7 +72,7 @@ fn first_best(tab: BrowserTab) -> Text {
 
 test "a won game isn't kept, even while the family is crossing, but its result is" {
   tab = open()
-  call_a_win(tab)
+  win_first_stones(tab, watch: 500ms)
   tab.reload()
   expect tab.texts(css("h1")) == ["First Stones"] and tide(tab) == "Tide 0"
   expect first_best(tab) == "Best 2 · par 2"
@@ -84,7 +80,7 @@ test "a won game isn't kept, even while the family is crossing, but its result i
 
 test "undoing the winning call keeps the game again, and the result too" {
   tab = open()
-  call_a_win(tab)
+  win_first_stones(tab, watch: 500ms)
   tab.click("Undo")
   tab.reload()
   expect tide(tab) == "Tide 2" and states(tab) == List.filled(4, "Can cross")
@@ -92,14 +88,9 @@ test "undoing the winning call keeps the game again, and the result too" {
   expect first_best(tab) == "Best 2 · par 2"
 }
 
-fn lose(tab: BrowserTab) {
-  for _ in 0..4 { throw_at(tab, 1, 0) }
-  call_crossing(tab)
-}
-
 test "a lost game comes back with its result, and can be taken back" {
   tab = open()
-  lose(tab)
+  lose_first_stones(tab)
   tab.reload()
   expect tab.is_visible("Cut off by the tide")
   tab.click("Undo last move")
@@ -108,7 +99,7 @@ test "a lost game comes back with its result, and can be taken back" {
 
 test "holding Enter on a lost game in the list doesn't go on to press Try again" {
   tab = open()
-  lose(tab)
+  lose_first_stones(tab)
   choose(tab, 2)
   tab.click("Estuaries")
   tab.focus(css(".atlas li:nth-child(1) a"))
@@ -124,42 +115,38 @@ test "holding Enter on a lost game in the list doesn't go on to press Try again"
 
 test "Try again clears a lost game" {
   tab = open()
-  lose(tab)
+  lose_first_stones(tab)
   tab.click("Try again")
   tab.reload()
   expect tide(tab) == "Tide 0" and tab.count(css(".ending")) == 0
 }
 
-const first_key = "stones-before-the-tide-game/estuary=1"
-const cobble = `{"throw":{"from":"sandbank","rock":"cobble","aim":{"column":1,"row":0}}}`
-
-fn kept_with(moves: [Str]) -> Text { `{"serial":1,"moves":[` + moves.join(",") + "]}" }
-
 test "a kept game that's been spoiled opens afresh, and costs no result and no other game" {
   set_time_limit(120s)
   tab = open("/?estuary=2")
-  tab.store(:local, "stones-before-the-tide", `{"best":{"estuary=1":2}}`)
+  tab.store(:local, results_key, `{"best":{"estuary=1":2}}`)
   throw_at(tab, 2, 2)
-  tab.store(:local, first_key, kept_with(List.filled(4, cobble)))
+  cobble = kept_cobble(1, 0)
+  tab.store(:local, first_stones_key, kept_game(List.filled(4, cobble)))
   choose(tab, 1)
   expect tide(tab) == "Tide 4"
 
   for spoiled in [
-    kept_with(List.filled(5, cobble)),
-    kept_with([cobble, cobble.replace("cobble", "pebble")]),
-    kept_with([cobble, cobble.replace("0", "7")]),
-    kept_with([cobble, `"call"`, `"call"`]),
-    kept_with([cobble])[..30],
+    kept_game(List.filled(5, cobble)),
+    kept_game([cobble, cobble.replace("cobble", "pebble")]),
+    kept_game([cobble, kept_cobble(1, 7)]),
+    kept_game([cobble, `"call"`, `"call"`]),
+    kept_game([cobble])[..30],
     "nonsense",
     "",
     "[".repeat(100_000),
   ] {
-    tab.store(:local, first_key, spoiled)
+    tab.store(:local, first_stones_key, spoiled)
     tab.reload()
     expect tide(tab) == "Tide 0"
       and tab.is_disabled("Undo")
       and news(tab).starts_with("Pick a rock")
-    expect tab.stored(:local, "stones-before-the-tide") == `{"best":{"estuary=1":2}}`
+    expect tab.stored(:local, results_key) == `{"best":{"estuary=1":2}}`
   }
 
   expect first_best(tab) == "Best 2 · par 2"
@@ -172,11 +159,11 @@ test "a kept game that's been spoiled opens afresh, and costs no result and no o
 
 test "a win that's been written into a kept game opens afresh, and earns nothing" {
   tab = open()
-  cobbles = ["4", "8"].map(column => cobble.replace("1", column).replace("0", "3"))
-  tab.store(:local, first_key, kept_with([cobbles[0], cobbles[1]]))
+  cobbles = [4, 8].map(column => kept_cobble(column, 3))
+  tab.store(:local, first_stones_key, kept_game(cobbles))
   tab.reload()
   expect states(tab) == List.filled(4, "Can cross")
-  tab.store(:local, first_key, kept_with([cobbles[0], cobbles[1], `"call"`]))
+  tab.store(:local, first_stones_key, kept_game([cobbles[0], cobbles[1], `"call"`]))
   tab.reload()
   expect tide(tab) == "Tide 0" and first_best(tab) == "Par 2"
 }
@@ -193,7 +180,7 @@ test "if the browser won't store, play goes on with no notice, and no older game
   expect tide(tab) == "Tide 0"
 
   // A result that can't be saved does get one.
-  call_a_win(tab)
+  win_first_stones(tab, watch: 500ms)
   expect tab.count(role(:alert)) == 1
 }
 
@@ -247,14 +234,14 @@ fn kept_wilds(tab: BrowserTab) -> List<Int> {
 test "the 20 games that were played last are kept, and only opening one isn't playing it" {
   set_time_limit(120s)
   tab = open()
-  tab.store(:local, "stones-before-the-tide", `{"best":{"wild=2":4}}`)
+  tab.store(:local, results_key, `{"best":{"wild=2":4}}`)
   for seed in [1, 2, 3, 3] + List.filled_by(17, at => at + 4) { play_wild(tab, seed) }
 
   // A won game and a cleared one take no place, so there's still room for wild 1 to 20.
   tab.visit("/?wild=1")
   tab.press("u")
   tab.visit("/?estuary=1")
-  call_a_win(tab)
+  win_first_stones(tab, watch: 500ms)
   play_wild(tab, 1)
 
   tab.visit("/?wild=2")
@@ -262,18 +249,15 @@ test "the 20 games that were played last are kept, and only opening one isn't pl
   tab.click("Undo")
   for seed in [21, 22] { play_wild(tab, seed) }
   expect kept_wilds(tab) == [1, 3] + List.filled_by(18, at => at + 5)
-  expect tab.stored(:local, "stones-before-the-tide")
-    == `{"best":{"wild=2":4,"estuary=1":2},"helped":[]}`
+  expect tab.stored(:local, results_key) == `{"best":{"wild=2":4,"estuary=1":2},"helped":[]}`
 }
 
 test "neither a forged serial nor a shelf full of nonsense stops a game from being kept" {
   tab = open("/?estuary=2")
   throw_at(tab, 2, 2)
-  for seed in 1..=25 {
-    tab.store(:local, "stones-before-the-tide-game/wild={seed}", "nonsense")
-  }
+  for seed in 1..=25 { tab.store(:local, game_key("wild={seed}"), "nonsense") }
 
-  tab.store(:local, first_key, "\{\"serial\":{Int.max_value()},\"moves\":[]}")
+  tab.store(:local, first_stones_key, "\{\"serial\":{Int.max_value()},\"moves\":[]}")
   choose(tab, 3)
   throw_at(tab, 4, 3)
   tab.reload()
