@@ -1,6 +1,5 @@
-import ./estuary { Stone }
 import ./grid { all_cells, cell_at }
-import ./helpers { with_middle_row }
+import ./helpers { with_middle_row, with_slabs }
 
 fn columns_of(crossing: Crossing, walker: Walker) -> List<Int> {
   (crossing.route_of(walker) else []).map(cell => Int(cell.column))
@@ -38,8 +37,7 @@ fn can_cross_alone(estuary: Estuary, stride: Int) -> Bool {
 }
 
 test "the search ends, and takes everyone who could cross alone" (cells: [Cell; 14]) {
-  estuary =
-    Estuary.at_low_water(List.filled(91, -3), cells.map(cell => Stone { cell, rock: :slab }))
+  estuary = with_slabs(cells)
   expect plan(estuary, Walker.all).walkers
     == Walker.all.filter(walker => can_cross_alone(estuary, walker.stride))
 }

@@ -1,7 +1,7 @@
 import ./estuary { Height, Stone }
 import ./family { Walker }
 import ./grid { cell_at }
-import ./helpers { with_middle_row }
+import ./helpers { with_middle_row, with_slabs }
 import ./routes
 
 test "the next steps lie ahead of the farthest foothold that can be got to" {
@@ -18,8 +18,7 @@ test "there are rings just when the planner finds no route, and each is on water
   cells: [Cell; 8],
   walker: Walker,
 ) {
-  estuary =
-    Estuary.at_low_water(List.filled(91, -3), cells.map(cell => Stone { cell, rock: :slab }))
+  estuary = with_slabs(cells)
   rings = next_steps(estuary, walker.stride)
   expect rings.is_empty() == (routes.quickest(estuary, walker.stride, []) is not none)
   expect rings.all(cell => not estuary.is_dry(cell))

@@ -1,11 +1,16 @@
 import ./chart
-import ./estuary { Estuary }
+import ./estuary { Estuary, Stone }
 import ./grid { Cell, cell_at, columns, distance, rows }
 
 // An estuary that's nine marks deep, apart from its middle row, which is given as in a chart.
 pub fn with_middle_row(row: Str) -> Estuary {
   deep = "9 9 9 9 9 9 9 9 9 9 9\n".repeat(3)
   chart.read("{deep}{row}\n{deep}") else panic("the row isn't part of a chart")
+}
+
+// An estuary that's three marks deep, with a slab standing dry in each of these spaces.
+pub fn with_slabs(cells: [Cell]) -> Estuary {
+  Estuary.at_low_water(List.filled(91, -3), cells.map(cell => Stone { cell, rock: :slab }))
 }
 
 // Measures to every middle in a honeycomb that goes on past the edges, where a column is √3 half

@@ -1,11 +1,10 @@
-import ./estuary { Stone }
+import ./helpers { with_slabs }
 
 test "among any stones, the approaches that work are true, and miss no space that a throw can reach" (
   cells: [Cell; 12],
   hand: Hand,
 ) {
-  estuary =
-    Estuary.at_low_water(List.filled(91, -3), cells.map(cell => Stone { cell, rock: :slab }))
+  estuary = with_slabs(cells)
   rests = all_cells()
     .map(aim => throwing.fly(estuary, Throw { from: hand.bank, rock: hand.rock, aim })?.rests)
 

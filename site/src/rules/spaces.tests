@@ -1,6 +1,6 @@
-import ./estuary { Estuary, Stone }
 import ./family { Walker }
 import ./grid { distance }
+import ./helpers { with_slabs }
 import ./routes
 
 test "a stride from any space covers just the spaces that are that near" {
@@ -21,8 +21,7 @@ test "footholds lead across just when the planner finds a route" (
   cells: [Cell; 14],
   walker: Walker,
 ) {
-  estuary =
-    Estuary.at_low_water(List.filled(91, -3), cells.map(cell => Stone { cell, rock: :slab }))
+  estuary = with_slabs(cells)
   expect Spaces.of(cells).lead_across(walker.stride)
     == (routes.quickest(estuary, walker.stride, []) is not none)
 }
