@@ -1,8 +1,5 @@
-import test_tabs { BrowserTab, css, open_blank_tab, open_tab, role, wait }
-import ./helpers {
-  aim_at, bridge_first_stones, height_at, lose_first_stones, news, open, throw_at, tide,
-  win_first_stones,
-}
+import test_tabs { css, open_tab }
+import ./helpers { aim_at, height_at, news, open, throw_at, tide, win_first_stones }
 
 with test_tabs
 
@@ -72,79 +69,6 @@ test "keys do nothing to the game while the rules are open" {
   tab.press("c")
   tab.press("escape")
   expect tab.count(css("dialog")) == 0 and tab.is_disabled("Undo")
-}
-
-test "the fullest estuary fits a phone either way up, with its controls in sight" {
-  set_time_limit(120s)
-  tab = open("/?estuary=9")
-  for (width, height) in [(360, 740), (844, 390), (1024, 768)] {
-    tab.resize(width, height)
-    expect not tab.overflows_horizontally(css("html"))
-    for box in tab.bounding_boxes(css(".dock button")) {
-      expect box.x >= 0.0 and box.y + box.height <= F64(height)
-    }
-  }
-}
-
-test "on a small phone that's on its side, the result's buttons aren't cut off" {
-  set_time_limit(120s)
-  tab = open()
-  tab.set_reduced_motion(true)
-  win_first_stones(tab)
-  tab.resize(568, 320)
-  wait(1s)
-  (stage, button) = (tab.bounding_box(css(".stage")), tab.bounding_box("Next estuary"))
-  expect button.y + button.height <= stage.y + stage.height
-}
-
-test "on a narrow phone, the family's roster isn't cut off" {
-  set_time_limit(120s)
-  tab = open("/?estuary=9")
-  tab.resize(320, 568)
-  expect tab.bounding_box(css(".member.pip")).x >= 0.0
-    and not tab.overflows_horizontally(css("html"))
-}
-
-const windows = [
-  (320, 568), (360, 640), (568, 320), (667, 320), (720, 530), (780, 360), (1024, 768),
-]
-
-fn expect_inside(tab: BrowserTab, parts: Str, frame: Str) {
-  (boxes, room) = (tab.bounding_boxes(css(parts)), tab.bounding_box(css(frame)))
-  expect not boxes.is_empty()
-  for box in boxes {
-    expect room.x <= box.x and box.x + box.width <= room.x + room.width
-    expect room.y <= box.y and box.y + box.height <= room.y + room.height
-  }
-}
-
-type Showing = aiming | ready | won | lost
-
-test "on any window, every control, the news and the result lie inside their frames" {
-  set_time_limit(120s)
-  showing = each(Showing.all)
-  tab = open_blank_tab()
-  tab.add_touch_screen()
-  tab.set_reduced_motion(true)
-  tab.visit(if showing == :aiming { "/?estuary=9" } else { "/?estuary=1" })
-  tab.resize(1280, 760)
-  match showing {
-    :aiming => aim_at(tab, 11, 6)
-    :ready => bridge_first_stones(tab)
-    :won => win_first_stones(tab)
-    :lost => lose_first_stones(tab)
-  }
-
-  for (width, height) in windows {
-    tab.resize(width, height)
-    expect not tab.overflows_horizontally(css("html"))
-    expect_inside(tab, "button", ".game")
-    expect_inside(tab, ".news > :not(.sr-only)", ".news")
-    if showing is :won | :lost {
-      expect_inside(tab, ".ending", ".stage")
-      expect_inside(tab, ".ending button", ".ending")
-    }
-  }
 }
 
 test "a game plays through with the sound on, and it stays off once it's been turned off" {

@@ -1,16 +1,106 @@
-// What shows on an upright screen, without scrolling.
-import test_tabs { BrowserTab, css, wait }
-import ./helpers { news, open_phone, pause, tap_space, tide, touch_space }
+// What fits in a window, and what shows on an upright one without scrolling.
+import test_tabs { BoundingBox, BrowserTab, css, open_blank_tab, wait }
+import ./helpers {
+  aim_at, bridge_first_stones, lose_first_stones, news, open, open_phone, pause, tap_space, tide,
+  touch_space, win_first_stones,
+}
 import ./rules/grid { all_cells }
 import ./rules/levels
 import ./rules/throwing { all_hands }
 
 with test_tabs
 
+// The narrowest and the lowest that are provided for, and some between. These may scroll.
+const small_windows = [
+  (320, 568), (360, 640), (568, 320), (667, 320), (720, 530), (780, 360), (1024, 768),
+]
+
+// Phones and tablets, and the tightest window on each side of each change in the layout.
+const upright_windows = [
+  (360, 640), (375, 667), (360, 780), (360, 781), (390, 781), (412, 915), (639, 640), (700, 701),
+  (701, 702), (701, 781), (701, 900), (701, 901), (701, 1001), (768, 1024), (861, 862), (900, 901),
+  (961, 962), (1001, 1002), (1241, 1242),
+]
+
+fn expect_inside(tab: BrowserTab, parts: Str, room: BoundingBox) {
+  boxes = tab.bounding_boxes(css(parts))
+  expect not boxes.is_empty()
+  for box in boxes {
+    expect room.x <= box.x and box.x + box.width <= room.x + room.width
+    expect room.y <= box.y and box.y + box.height <= room.y + room.height
+  }
+}
+
 fn expect_on_screen(tab: BrowserTab, parts: Str, width: Int, height: Int) {
-  for box in tab.bounding_boxes(css(parts)) {
-    expect 0.0 <= box.x and box.x + box.width <= F64(width)
-    expect 0.0 <= box.y and box.y + box.height <= F64(height)
+  expect_inside(tab, parts, BoundingBox { x: 0.0, y: 0.0, width: F64(width), height: F64(height) })
+}
+
+fn expect_news_fits(tab: BrowserTab) {
+  expect_inside(tab, ".news > :not(.sr-only)", tab.bounding_box(css(".news")))
+}
+
+fn expect_all_in_sight(tab: BrowserTab, width: Int, height: Int) {
+  expect_on_screen(tab, ".game, button, .tip, .gauge, #estuary, [data-space], .news", width, height)
+
+  // A line that's 13 pixels high is in type of 11 or 12.
+  for box in tab.bounding_boxes(css("[data-space]")) { expect box.height >= 12.9 }
+}
+
+test "the fullest estuary fits a phone either way up, with its controls in sight" {
+  set_time_limit(120s)
+  tab = open("/?estuary=9")
+  for (width, height) in [(360, 740), (844, 390), (1024, 768)] {
+    tab.resize(width, height)
+    expect not tab.overflows_horizontally(css("html"))
+    expect_on_screen(tab, ".dock button", width, height)
+  }
+}
+
+test "on a small phone that's on its side, the result's buttons aren't cut off" {
+  set_time_limit(120s)
+  tab = open()
+  tab.set_reduced_motion(true)
+  win_first_stones(tab)
+  tab.resize(568, 320)
+  wait(1s)
+  expect tab.is_visible("Next estuary")
+  expect_inside(tab, ".ending button", tab.bounding_box(css(".stage")))
+}
+
+test "on a narrow phone, the family's roster isn't cut off" {
+  set_time_limit(120s)
+  tab = open("/?estuary=9")
+  tab.resize(320, 568)
+  expect tab.bounding_box(css(".member.pip")).x >= 0.0
+    and not tab.overflows_horizontally(css("html"))
+}
+
+type Showing = aiming | ready | won | lost
+
+test "on any window, every control, the news and the result lie inside their frames" {
+  set_time_limit(120s)
+  showing = each(Showing.all)
+  tab = open_blank_tab()
+  tab.add_touch_screen()
+  tab.set_reduced_motion(true)
+  tab.visit(if showing == :aiming { "/?estuary=9" } else { "/?estuary=1" })
+  tab.resize(1280, 760)
+  match showing {
+    :aiming => aim_at(tab, 11, 6)
+    :ready => bridge_first_stones(tab)
+    :won => win_first_stones(tab)
+    :lost => lose_first_stones(tab)
+  }
+
+  for (width, height) in small_windows {
+    tab.resize(width, height)
+    expect not tab.overflows_horizontally(css("html"))
+    expect_inside(tab, "button", tab.bounding_box(css(".game")))
+    expect_news_fits(tab)
+    if showing is :won | :lost {
+      expect_inside(tab, ".ending", tab.bounding_box(css(".stage")))
+      expect_inside(tab, ".ending button", tab.bounding_box(css(".ending")))
+    }
   }
 }
 
@@ -40,20 +130,6 @@ test "at 360 by 640, a call, a throw and an Undo need no scrolling" {
   expect_on_screen(tab, "button", 360, 640)
 }
 
-// Phones and tablets, and the tightest window on each side of each change in the layout.
-const upright_windows = [
-  (360, 640), (375, 667), (360, 780), (360, 781), (390, 781), (412, 915), (639, 640), (700, 701),
-  (701, 702), (701, 781), (701, 900), (701, 901), (701, 1001), (768, 1024), (861, 862), (900, 901),
-  (961, 962), (1001, 1002), (1241, 1242),
-]
-
-fn expect_all_in_sight(tab: BrowserTab, width: Int, height: Int) {
-  expect_on_screen(tab, ".game, button, .tip, .gauge, #estuary, [data-space], .news", width, height)
-
-  // A line that's 13 pixels high is in type of 11 or 12.
-  for box in tab.bounding_boxes(css("[data-space]")) { expect box.height >= 12.9 }
-}
-
 test "on any upright screen from 360 by 640, all of every estuary shows, with legible heights" {
   set_time_limit(120s)
   number = each(0..=levels.all.size)
@@ -61,13 +137,6 @@ test "on any upright screen from 360 by 640, all of every estuary shows, with le
   for (width, height) in upright_windows {
     tab.resize(width, height)
     expect_all_in_sight(tab, width, height)
-  }
-}
-
-fn expect_news_fits(tab: BrowserTab) {
-  bar = tab.bounding_box(css(".news"))
-  for box in tab.bounding_boxes(css(".news > :not(.sr-only)")) {
-    expect bar.y <= box.y and box.y + box.height <= bar.y + bar.height
   }
 }
 
