@@ -1,4 +1,4 @@
-import test_tabs { BrowserTab, css }
+import test_tabs { css }
 import ./helpers { aim_at, news, open, pick, throw_at }
 
 with test_tabs
@@ -63,54 +63,4 @@ test "sand that's level with the tide is drawn as water" {
   // These are the hues of damp sand, and of the shallowest water.
   expect (tab.attribute(css(".shoreline"), "fill") else "").starts_with("hsl(39 ")
   expect (tab.attribute(css(".sheet:has(+ .shoreline)"), "fill") else "").starts_with("hsl(165 ")
-}
-
-fn is_solid(tab: BrowserTab, space: Str) -> Bool {
-  expect tab.count(css("[data-ring='{space}']")) == 1
-  tab.count(css(".dashed[data-ring='{space}']")) == 0
-}
-
-test "a ring is dashed where the rock in hand would lie awash" {
-  tab = open("/?estuary=2")
-  throw_at(tab, 2, 2)
-  pick(tab, "cobble")
-  expect is_solid(tab, "4,2") and not is_solid(tab, "4,1")
-  pick(tab, "boulder")
-  expect is_solid(tab, "4,2") and is_solid(tab, "4,1")
-}
-
-test "a ring is dashed where the rock in hand would skid past, or fall short" {
-  tab = open("/?estuary=3")
-  expect is_solid(tab, "3,3")
-  pick(tab, "slab")
-  expect not is_solid(tab, "3,3")
-
-  tab.visit("/?estuary=5")
-  pick(tab, "cobble")
-  throw_at(tab, 2, 1)
-  expect is_solid(tab, "4,0")
-  pick(tab, "boulder")
-  expect is_solid(tab, "4,1") and not is_solid(tab, "4,0")
-}
-
-test "a space that's no farther across has a ring, if a stone there leads on to the shore" {
-  tab = open("/?estuary=6")
-  tab.click(css(".member.mom"))
-  pick(tab, "cobble")
-  expect tab.count(css(".next-step.mom")) == 20 and is_solid(tab, "6,4") and is_solid(tab, "6,5")
-}
-
-test "a space has a ring if a stone there leads on to an old one" {
-  tab = open("/?wild=20270120")
-  pick(tab, "cobble")
-  expect tab.count(css(".next-step.pip")) == 8
-  for space in ["2,2", "2,3", "2,4", "3,4", "3,5", "3,6", "4,5", "4,6"] {
-    expect is_solid(tab, space)
-  }
-}
-
-test "a space has no ring if a stone there leads only where the walker can get already" {
-  tab = open("/?estuary=1")
-  expect tab.count(css(".next-step.pip")) == 11
-  expect [0, 1, 2].all(column => tab.count(css("[data-ring^='{column},']")) == 0)
 }

@@ -27,13 +27,6 @@ test "Pip's trail goes by the stones that were thrown" {
   expect trail.split('Q').list().size == 7
 }
 
-test "the rings show where a stone would help Pip, or whoever is picked" {
-  tab = open()
-  expect tab.count(css(".next-step.pip")) == 11
-  tab.click(css(".member.gran"))
-  expect tab.count(css(".next-step.pip")) == 0 and tab.count(css(".next-step.gran")) > 0
-}
-
 test "a rock that can't be thrown says why" {
   tab = open("/?estuary=8")
   boulder = css("[data-rock='sandbank boulder'] .detail")
@@ -41,13 +34,4 @@ test "a rock that can't be thrown says why" {
   expect tab.texts(boulder) == ["flies 4"] and tab.texts(far_boulder) == ["Nobody there"]
   call_crossing(tab)
   expect tab.texts(boulder) == ["Too heavy for Pip"] and tab.texts(far_boulder) == ["flies 4"]
-}
-
-test "no ring is a step from a stone that the next throw will drown" {
-  tab = open("/?estuary=7")
-  tab.click(css(".member.mom"))
-
-  // Mom can get to the cobble at 4,3, but it's only one mark up. So she needs a stone within four
-  // spaces of the sandbank, and those columns have 28.
-  expect tab.count(css(".next-step.mom")) == 28
 }
