@@ -3,6 +3,7 @@
 @palette { color: #c8452b; gray: warm }
 
 :root {
+  /* The heights are in this face, and have to fit half_width and half_depth in camera.stet. */
   --font-heading: "Iowan Old Style", "Palatino Linotype", Palatino, Georgia, serif;
   --radius: 12px;
   --paper: #fbf4e4;

@@ -27,7 +27,6 @@ pub fn Spaces.minus(self, other: Spaces) -> Spaces { Spaces { bits: @bits & ~oth
 pub fn Spaces.among(self, other: Spaces) -> Spaces { Spaces { bits: @bits & other.bits } }
 pub fn Spaces.is_empty(self) -> Bool { @bits == 0 }
 pub fn Spaces.meets(self, other: Spaces) -> Bool { (@bits & other.bits) != 0 }
-pub fn Spaces.has(self, cell: Cell) -> Bool { @meets(Spaces.just(cell)) }
 
 // They come a column at a time, from the sandbank.
 pub fn Spaces.cells(self) -> List<Cell> {

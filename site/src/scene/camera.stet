@@ -7,6 +7,8 @@ import ../rules/grid { Cell, all_cells }
 pub const mark_height = 2.6
 
 // How far a rock's foot or top, or a height in the largest type, spreads from its middle.
+// Picking relies on this, so it has to cover the shapes in stones.stet, and the type that's sized
+// in terrain.css and stones.css.
 const half_width = 32.0
 const half_depth = 18.0
 

@@ -11,6 +11,8 @@
 .foam { fill: rgb(255 255 255 / 0.3); stroke: rgb(255 255 255 / 0.75); stroke-width: 2; }
 .beached { fill: rgb(90 60 20 / 0.2); stroke: none; }
 
+/* A height is picked by half_width and half_depth in camera.stet, so at every size it has to fit
+   within them. test/pointing.py checks that it does. */
 .clearance {
   fill: #232a36;
   font: 700 17px var(--font-heading);

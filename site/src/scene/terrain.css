@@ -10,6 +10,8 @@
   paint-order: stroke;
 }
 
+/* A height is picked by half_width and half_depth in camera.stet, so at every size it has to fit
+   within them. test/pointing.py checks that it does. */
 .sounding {
   fill: rgb(255 255 255 / 0.8);
   font: italic 16px var(--font-heading);
