@@ -1,14 +1,14 @@
 // The move that a hint shows, and what becomes of a game that's had that help.
 import test_tabs { BrowserTab, css, wait }
 import ./helpers {
-  aim_at, ask, call_crossing, first_stones_key, kept_cobble, kept_game, listed, news, open, pause,
-  pick, play_solution, results_key, show_a_move, throw_at, tide, waste_rocks, win_first_stones,
+  aim_at, ask, call_crossing, first_stones_key, in_hand, kept_cobble, kept_game, listed, news, open,
+  pause, pick, play_solution, results_key, show_a_move, throw_at, tide, waste_rocks,
+  win_first_stones,
 }
 import ./rules/levels
 
 with test_tabs
 
-fn in_hand(tab: BrowserTab) -> Text? { tab.attribute(css(".rock[aria-pressed=true]"), "data-rock") }
 fn ghost(tab: BrowserTab) -> Text? { tab.attribute(css(".ghost-rock"), "transform") }
 
 fn stars(tab: BrowserTab) -> Int { tab.count(css(".ending .earned")) }
