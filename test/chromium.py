@@ -37,7 +37,7 @@ class Tab:
         self.from_browser, self.unread, self.sent, self.session = from_browser, b"", 0, {}
         target = self.send("Target.createTarget", url="about:blank")
         self.session = self.send("Target.attachToTarget", flatten=True, **target)
-        self.send("Emulation.setDeviceMetricsOverride", width=1280, height=760, deviceScaleFactor=1, mobile=False)
+        self.resize(1280, 760)
 
     def send(self, method, **params):
         self.sent += 1
@@ -59,6 +59,15 @@ class Tab:
     def wait_for(self, condition):
         while not self.run(f"Boolean({condition})"):
             time.sleep(0.05)
+
+    def visit(self, address):
+        # The page that's leaving is marked, so that it isn't taken for the new one.
+        self.run("isLeaving = true")
+        self.send("Page.navigate", url=address)
+        self.wait_for("!window.isLeaving")
+
+    def resize(self, width, height):
+        self.send("Emulation.setDeviceMetricsOverride", width=width, height=height, deviceScaleFactor=1, mobile=False)
 
     def close(self):
         # It ends when its pipe does.

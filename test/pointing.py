@@ -3,11 +3,9 @@
 
 The browser says what's drawn at each point, so this knows nothing of how the page picks a space.
 """
-import json
 import random
-import sys
 
-from chromium import open_site
+from game import expect, kept_throw, open_game
 
 # Each size of type, in the wide picture and in the tall one. A square window has the largest in the wide.
 WINDOWS = [(1280, 760), (844, 390), (700, 700), (360, 640), (412, 915)]
@@ -63,16 +61,12 @@ SURVEY = """async () => {
 }"""
 
 
-def throw(rock, column, row, bank="sandbank"):
-    return {"throw": {"from": bank, "rock": rock, "aim": {"column": column, "row": row}}}
-
-
 def heaped(chance):
     """Throws at one space and its neighbors, so that there are stacks in front of stones."""
     number = chance.choice(list(PILES))
     column, row = chance.randint(1, 4), chance.randint(0, 6)
     spaces = [(column, row)] * 3 + [(column, max(0, row - 1)), (column + 1, max(0, row - 1)), (column + 1, row)]
-    return number, [throw(rock, *chance.choice(spaces)) for rock in PILES[number]]
+    return number, [kept_throw(rock, chance.choice(spaces)) for rock in PILES[number]]
 
 
 def games(seed):
@@ -80,27 +74,16 @@ def games(seed):
     yield from (heaped(chance) for _ in range(2))
 
     # A stack of four on dry sand, and one of three that stands before the shore.
-    yield 9, [throw(rock, 4, 5) for rock in PILES[9]]
-    yield 9, ["call"] + [throw(rock, 11, 3, "shore") for rock in ["boulder", "cobble", "cobble"]]
+    yield 9, [kept_throw(rock, (4, 5)) for rock in PILES[9]]
+    yield 9, ["call"] + [kept_throw(rock, (11, 3), "shore") for rock in ["boulder", "cobble", "cobble"]]
 
 
-def open_game(number, moves):
-    tab.send("Page.navigate", url=f"{address}/icon.svg")
-    tab.wait_for("location.pathname == '/icon.svg'")
-    kept = json.dumps({"serial": 1, "moves": moves})
-    tab.run(f"localStorage.setItem('stones-before-the-tide-game/estuary={number}', '{kept}')")
-    tab.send("Page.navigate", url=f"{address}/?estuary={number}")
-    tab.wait_for("document.querySelector('[data-space]')")
-    throws = sum(move != "call" for move in moves)
-    assert tab.run("document.querySelector('.gauge strong').textContent") == f"Tide {throws}", moves
-
-
-with open_site() as (tab, address):
+with open_game() as game:
     for width, height in WINDOWS:
-        tab.send("Emulation.setDeviceMetricsOverride", width=width, height=height, deviceScaleFactor=1, mobile=False)
+        game.tab.resize(width, height)
         for number, moves in games(width):
-            open_game(number, moves)
-            faults, tried = tab.run(f"({SURVEY})()")
-            assert tried > 4 * 77, "no stone was found"
-            if faults:
-                sys.exit(f"{len(faults)} faults at {width} by {height}, in estuary {number} after {moves}: {faults[0]}")
+            game.open(f"estuary={number}", moves)
+            faults, tried = game.tab.run(f"({SURVEY})()")
+            when = f"at {width} by {height}, in estuary {number} after {moves}"
+            expect(tried > 4 * 77, True, f"for whether any stone was found {when}")
+            expect(faults[:1], [], f"among {len(faults)} faults {when}")
