@@ -4,7 +4,7 @@ import random
 import time
 from collections import namedtuple
 
-from game import expect, open_game
+from game import expect, kept_throw, open_game
 
 # `preview` is the space that the ghost of the rock is on.
 View = namedtuple("View", "preview says_tap_again has_thrown")
@@ -110,7 +110,21 @@ def a_real_double_press_beside_the_rules_only_closes_them(game):
         time.sleep(1.5)
 
 
+def a_click_on_hint_just_after_restart_is_ignored_only_if_that_closed_a_card(game):
+    """In First Stones, a test's tab measures these buttons nine pixels from where it presses them."""
+    under_way, lost = [kept_throw("cobble", NEAR)], [kept_throw("cobble", (1, 0))] * 4 + ["call"]
+    for moves, wanted in [(under_way, "This can be won in 2 more throws."), (lost, "Pick a rock")]:
+        game.open("estuary=1", moves)
+        x, y = game.within(".orders button:nth-child(3)", across=0.95)
+        game.click((x, y))
+        time.sleep(0.15)
+        game.click((x + 20, y))
+        expect(game.texts("button:hover") in (["Hint"], ["Show a move"]), True, "under the second click")
+        expect((game.tide(), game.news_after_thinking()[: len(wanted)]), ("Tide 0", wanted), f"after {moves}")
+
+
 CHECKS = [
+    a_click_on_hint_just_after_restart_is_ignored_only_if_that_closed_a_card,
     a_real_double_press_beside_the_rules_only_closes_them,
     only_a_mouse_throws_without_a_preview,
     a_pen_that_cannot_hover_aims_first,
