@@ -140,7 +140,7 @@ view Orders() {
     <button class="primary call" disabled={not play.can_call} on.click={play.call_crossing()}>
       <Icon name={icons.footprints}/>"Call the crossing"
     </button>
-    <button disabled={not play.can_undo} on.click={play.take_back()}>
+    <button disabled={not play.can_undo} on.click={play.undo()}>
       <Icon name={icons.undo_2}/><span>"Undo"</span>
     </button>
     <button

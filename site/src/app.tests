@@ -25,7 +25,7 @@ test "a throw does what its preview said, and the tide rises a mark everywhere" 
     == "The cobble will fall short and stand 5 marks above the water. Pip and Gran could then cross."
 }
 
-test "Undo takes back one throw with its mark, and Restart takes back all" {
+test "Undo reverses one throw with its mark, and Restart reverses all" {
   tab = open()
   expect tab.is_disabled("Undo")
   throw_at(tab, 4, 3)

@@ -75,7 +75,7 @@ view Stranded() {
       "{words.names(play.game.walkers_on(:sandbank))} will have to wait for the ferry."
     </p>
     <footer>
-      <Choice on.choose={play.take_back()}>"Undo last move"</Choice>
+      <Choice on.choose={play.undo()}>"Undo last move"</Choice>
       <Choice on.choose={hint.go_back()}>"Go back"</Choice>
       <Choice class="primary" autofocus on.choose={play.start_over()}>"Try again"</Choice>
     </footer>

@@ -69,7 +69,7 @@ test "nothing more can be thrown once everyone is ashore" {
   expect tab.count(css(".rock:not(:disabled)")) == 0
 }
 
-test "holding Space on the last throw doesn't wipe the game before it can be taken back" {
+test "holding Space on the last throw doesn't wipe the game before it can be undone" {
   tab = open()
   call_crossing(tab)
   waste_rocks(tab, 3)

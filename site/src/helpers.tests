@@ -71,7 +71,9 @@ pub fn delete_at(tab: BrowserTab, column: Column, row: Row) {
 
 pub fn pick(tab: BrowserTab, rock: Str) { tab.click(css("[data-rock='sandbank {rock}']")) }
 
-pub fn in_hand(tab: BrowserTab) -> Text? { tab.attribute(css(".rock[aria-pressed=true]"), "data-rock") }
+pub fn in_hand(tab: BrowserTab) -> Text? {
+  tab.attribute(css(".rock[aria-pressed=true]"), "data-rock")
+}
 
 // Opens a charted estuary from the list.
 pub fn choose(tab: BrowserTab, number: Int) {

@@ -56,11 +56,7 @@ tested claim if @state is :shown(_) { play.current.is_helped }
 
 // A lost game's card offers this before any hint has said how far.
 pub fn go_back() {
-  if copy @state is :told(:lost(undos)) {
-    play.take_back(moves: undos)
-  } else {
-    think(to_go_back: true)
-  }
+  if copy @state is :told(:lost(undos)) { play.undo(moves: undos) } else { think(to_go_back: true) }
 }
 
 // Whatever changes the game calls this, so an answer never outlives the game that it's about.
@@ -85,11 +81,7 @@ action think(to_go_back: Bool = false) {
   )
 
   answer = found else return say(:unsure)
-  if to_go_back and answer is :lost(undos) {
-    play.take_back(moves: undos)
-  } else {
-    say(:told(answer))
-  }
+  if to_go_back and answer is :lost(undos) { play.undo(moves: undos) } else { say(:told(answer)) }
 }
 
 fn say(take next: State) {

@@ -60,7 +60,7 @@ test "a hint counts a rock that's still in the air" {
   expect news(tab) == "This can be won in 1 more throw." and tide(tab) == "Tide 1"
 }
 
-test "an answer doesn't disturb an aim, and a new aim takes the news back" {
+test "an answer doesn't disturb an aim, and a new aim has the news again" {
   tab = open()
   tab.press("h")
   aim_at(tab, 4, 3)

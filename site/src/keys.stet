@@ -4,7 +4,7 @@ import ./hint
 import ./play
 import ./stage
 
-pub type Key = left | right | up | down | next_rock | call | take_back | retrieve | hint
+pub type Key = left | right | up | down | next_rock | call | undo | retrieve | hint
 
 pub const commands: List<Command<Key>> = [
   Command { id: :left, label: "Aim left", keys: "left" },
@@ -13,7 +13,7 @@ pub const commands: List<Command<Key>> = [
   Command { id: :down, label: "Aim down", keys: "down" },
   Command { id: :next_rock, label: "Pick another rock", keys: "r" },
   Command { id: :call, label: "Call the crossing", keys: "c" },
-  Command { id: :take_back, label: "Undo", keys: "u" },
+  Command { id: :undo, label: "Undo", keys: "u" },
   Command { id: :retrieve, label: "Take back the stone at the aim", keys: "delete" },
   Command { id: :retrieve, label: "Take back the stone at the aim", keys: "backspace" },
   Command { id: :hint, label: "Hint, and again to show a move", keys: "h" },
@@ -27,7 +27,7 @@ pub fn obey(key: Key, is_held: Bool) {
     :down => stage.steer(0, 1)
     :next_rock => play.pick_next()
     :call => play.call_crossing()
-    :take_back => play.take_back()
+    :undo => play.undo()
     :retrieve => if not is_held { retrieve_at_aim() }
     // A second press costs stars, so a key that's only held down mustn't count as one.
     :hint => if not is_held { press_hint() }

@@ -153,10 +153,10 @@ pub fn accept_help() {
 
 pub fn finish_move() { @current.finish_move() }
 
-pub fn take_back(moves: Int = 1) {
+pub fn undo(moves: Int = 1) {
   playback.stop()
   if not @can_undo { return }
-  for _ in 0..moves { _ = @current.take_back() }
+  for _ in 0..moves { _ = @current.undo() }
   hint.hide()
   @news = "That's been taken back."
   shelf.keep(@current)

@@ -88,7 +88,7 @@ test "undoing the winning call keeps the game again, and the result too" {
   expect first_best(tab) == "Best 2 · par 2"
 }
 
-test "a lost game comes back with its result, and can be taken back" {
+test "a lost game comes back with its result, and its last move can be undone" {
   tab = open()
   lose_first_stones(tab)
   tab.reload()

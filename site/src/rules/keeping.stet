@@ -31,7 +31,7 @@ pub fn read(place: Place, text: Str?) -> Session {
   session
 }
 
-// A game that isn't won comes back as it was left, with every move that Undo could take back.
+// A game that isn't won comes back as it was left, with every move that could be undone.
 pub proof fn comes_back(left: Session, serial: Int) {
   claim if write(left, serial) returns text {
     if read(left.place, text) returns back {

@@ -75,7 +75,7 @@ pub fn retrieve(edit session: Session, cell: Cell) -> Throw? {
     invariant replay.place == session.place and replay.is_helped == session.is_helped
     invariant not replay.is_busy
 
-    _ = replay.take_back()
+    _ = replay.undo()
   }
 
   spec stone = Stone { cell, rock: told.throw.rock }

@@ -169,8 +169,8 @@ pub fn Session.accept_help(edit self) {
   @is_helped = true
 }
 
-// Takes back the last move, even in the middle of it. It's false if there was none.
-pub fn Session.take_back(edit self) -> Bool {
+// Undoes the last move, even in the middle of it. It's false if there was none.
+pub fn Session.undo(edit self) -> Bool {
   claim result == not (old @turns).is_empty()
   claim @place == old @place and not @is_busy and @is_helped == old @is_helped
   claim if result {

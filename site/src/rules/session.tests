@@ -15,15 +15,15 @@ test "a move counts at once, but is only shown when it has played out" {
   expect session.shown().estuary.tide == 1
 }
 
-test "Undo takes back a call without a mark, and a throw with one" {
+test "Undo reverses a call without a mark, and a throw with one" {
   var session = Session(:charted(1))
   _ = session.throw(cobble_at(4))
   session.finish_move()
   expect session.call_crossing()?.walkers == [:mom, :uncle]
-  expect session.take_back()
+  expect session.undo()
   expect session.shown().estuary.tide == 1 and session.shown().walkers_on(:shore).is_empty()
-  expect session.take_back() and session == Session(:charted(1))
-  expect not session.take_back()
+  expect session.undo() and session == Session(:charted(1))
+  expect not session.undo()
 }
 
 test "a call that takes nobody isn't a move" {
@@ -65,7 +65,7 @@ test "help outlasts a move and an Undo, but not a restart" {
   var session = Session(:charted(1))
   session.accept_help()
   _ = session.throw(cobble_at(4))
-  expect session.take_back() and session.is_helped
+  expect session.undo() and session.is_helped
   session.restart()
   expect session == Session(:charted(1))
 }
