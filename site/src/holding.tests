@@ -1,4 +1,4 @@
-// Taking back one stone with a finger. test/retrieving.py has the mouse and the pen.
+// Taking back one stone with a finger. test/taking_back.py has the mouse and the pen.
 import test_tabs { BrowserTab, css, wait }
 import ./helpers { height_at, news, open_phone, tap_space, tide, touch_space }
 import ./rules/grid { Column, Row, cell_at }

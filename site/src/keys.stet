@@ -4,7 +4,7 @@ import ./hint
 import ./play
 import ./stage
 
-pub type Key = left | right | up | down | next_rock | call | undo | retrieve | hint
+pub type Key = left | right | up | down | next_rock | call | undo | take_back | hint
 
 pub const commands: List<Command<Key>> = [
   Command { id: :left, label: "Aim left", keys: "left" },
@@ -14,8 +14,8 @@ pub const commands: List<Command<Key>> = [
   Command { id: :next_rock, label: "Pick another rock", keys: "r" },
   Command { id: :call, label: "Call the crossing", keys: "c" },
   Command { id: :undo, label: "Undo", keys: "u" },
-  Command { id: :retrieve, label: "Take back the stone at the aim", keys: "delete" },
-  Command { id: :retrieve, label: "Take back the stone at the aim", keys: "backspace" },
+  Command { id: :take_back, label: "Take back the stone at the aim", keys: "delete" },
+  Command { id: :take_back, label: "Take back the stone at the aim", keys: "backspace" },
   Command { id: :hint, label: "Hint, and again to show a move", keys: "h" },
 ]
 
@@ -28,16 +28,16 @@ pub fn obey(key: Key, is_held: Bool) {
     :next_rock => play.pick_next()
     :call => play.call_crossing()
     :undo => play.undo()
-    :retrieve => if not is_held { retrieve_at_aim() }
+    :take_back => if not is_held { take_back_at_aim() }
     // A second press costs stars, so a key that's only held down mustn't count as one.
     :hint => if not is_held { press_hint() }
   }
 }
 
 // As with Enter, a press with no aim showing only brings back the last one.
-fn retrieve_at_aim() {
-  if not play.can_retrieve { return }
-  if copy play.aim is some(cell) { play.retrieve(cell) } else { play.nudge_aim(0, 0) }
+fn take_back_at_aim() {
+  if not play.can_take_back { return }
+  if copy play.aim is some(cell) { play.take_back(cell) } else { play.nudge_aim(0, 0) }
 }
 
 // With the focus on the estuary, Enter makes the throw that's shown.

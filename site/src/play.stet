@@ -7,7 +7,7 @@ import ./rules/family { Walker }
 import ./rules/forecast
 import ./rules/game { Game }
 import ./rules/grid { Cell, cell_at, columns, rows }
-import ./rules/retrieval
+import ./rules/taking_back
 import ./rules/throwing { Hand, Throw, all_hands }
 import ./scene/motion { Scene }
 import ./shelf
@@ -21,7 +21,7 @@ pub live is_busy = @current.is_busy
 pub live outcome = @game.outcome()
 pub live can_undo = not @current.turns.is_empty()
 pub live can_restart = @can_undo or @current.is_helped
-pub live can_retrieve = retrieval.is_offered(@current)
+pub live can_take_back = taking_back.is_offered(@current)
 
 // The move that's being played out.
 pub live scene: Scene? = if @is_busy and @current.turns.last() is some(turn) {
@@ -78,7 +78,7 @@ pub live outlook = forecast_aim()
 // The aim shows without a preview if there's no rock in hand, so that the keys can reach a stone,
 // and just after taking one back, when a ghost there would look as if it hadn't gone.
 live has_no_preview = @in_hand is none or @is_news_first
-pub live bare_aim: Cell? = if @has_no_preview and @can_retrieve { @aim } else { none }
+pub live bare_aim: Cell? = if @has_no_preview and @can_take_back { @aim } else { none }
 
 // An aim that was made by touch waits there for a second one, even once its pointer has gone.
 pub var is_aim_by_touch = false
@@ -163,15 +163,15 @@ pub fn undo(moves: Int = 1) {
 }
 
 // Takes back the top stone in a space, or says why it can't.
-pub fn retrieve(cell: Cell) {
-  taken = retrieval.retrieve(edit @current, cell) catch objection {
+pub fn take_back(cell: Cell) {
+  taken = taking_back.take_back(edit @current, cell) catch objection {
     return announce(words.why_it_stays(objection))
   }
 
   throw = taken else return
   playback.stop()
   hint.hide()
-  announce(words.after_retrieval(throw))
+  announce(words.after_taking_back(throw))
   shelf.keep(@current)
 }
 

@@ -72,7 +72,7 @@ fn press(event: PointerEvent) {
   follow(event)
   cell = target else return
   if event.button == 2 { return right_click(event, cell) }
-  is_on_stone = play.can_retrieve and play.game.estuary.has_stone(cell)
+  is_on_stone = play.can_take_back and play.game.estuary.has_stone(cell)
   if is_touching(event) and event.button == 0 and is_on_stone {
     take_grip(event, cell)
     hold()
@@ -91,13 +91,13 @@ action hold() {
 
   // Otherwise the next tap here would throw, with no preview in the news to warn of it.
   play.aim_at(none)
-  play.retrieve(cell)
+  play.take_back(cell)
 }
 
 fn right_click(event: PointerEvent, cell: Cell) {
-  if not play.can_retrieve { return }
+  if not play.can_take_back { return }
   take_grip(event, cell)
-  play.retrieve(cell)
+  play.take_back(cell)
 }
 
 // A Mac's Control-click begins as an ordinary press. Any other call for a menu is either a press

@@ -4,7 +4,7 @@ import ./rules/forecast { Forecast }
 import ./rules/game { Refusal }
 import ./rules/grid { Cell }
 import ./rules/level { count_throws }
-import ./rules/retrieval { Objection }
+import ./rules/taking_back { Objection }
 import ./rules/standing { Standing }
 import ./rules/throwing { Throw }
 
@@ -43,7 +43,7 @@ pub fn after_crossing(crossed: [Walker], waiting: [Walker]) -> Text {
   "{names(crossed)} crossed." + about(waiting, "had no route, and stayed behind")
 }
 
-pub fn after_retrieval(throw: Throw) -> Text {
+pub fn after_taking_back(throw: Throw) -> Text {
   "The {throw.rock.name} is back on the {throw.from.name}."
 }
 

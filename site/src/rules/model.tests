@@ -8,7 +8,7 @@ import ./grid { Cell, all_cells, cell_at, distance }
 import ./helpers { nearest_to_line }
 import ./level { Level, Move }
 import ./levels
-import ./retrieval
+import ./taking_back
 import ./rocks { Rock }
 import ./session { Session }
 import ./throwing { Bank, Flight, Throw, all_hands }
@@ -211,7 +211,7 @@ test "a stone is taken back just when the plain game can do without its throw" (
     }
 
     var tried = copy session
-    taken = retrieval.retrieve(edit tried, cell) catch _ { none }
+    taken = taking_back.take_back(edit tried, cell) catch _ { none }
     expect (taken is none) == (left is none)
     expect tried == if left is some(moves) { Session.resume(session.place, moves) } else { session }
   }

@@ -9,7 +9,7 @@ fn played(number: Int, moves: [Move]) -> Session {
 
 fn objection(session: Session, column: Column, row: Row) -> Objection? {
   var tried = copy session
-  _ = retrieve(edit tried, cell_at(column, row)) catch refusal {
+  _ = take_back(edit tried, cell_at(column, row)) catch refusal {
     expect tried == session
     return refusal
   }
@@ -22,22 +22,22 @@ test "an early stone goes as if it had never been thrown, and help stays" {
   var session = played(2, [first, near(:boulder, 3, 5), last]), expected = played(2, [first, last])
   session.accept_help()
   expected.accept_help()
-  expect retrieve(edit session, cell_at(3, 5))?.rock == :boulder
+  expect take_back(edit session, cell_at(3, 5))?.rock == :boulder
   expect session == expected
 }
 
 test "a stack goes from the top, down to the stone that lay there at the start" {
   var session = played(4, [near(:cobble, 8, 2), near(:slab, 8, 3), near(:cobble, 8, 2)])
-  expect retrieve(edit session, cell_at(8, 2)) is not none
+  expect take_back(edit session, cell_at(8, 2)) is not none
   expect session == played(4, [near(:cobble, 8, 2), near(:slab, 8, 3)])
-  expect retrieve(edit session, cell_at(8, 2)) is not none
+  expect take_back(edit session, cell_at(8, 2)) is not none
   expect objection(session, 8, 2) == :not_thrown and objection(session, 5, 0) == :no_stone
 }
 
 test "a stone that stopped a slab stays until the slab has gone" {
   var session = played(3, [near(:cobble, 6, 3), near(:slab, 4, 3)])
   expect objection(session, 6, 3) == :stopped_slab
-  expect retrieve(edit session, session.latest.estuary.stones[1].cell)?.rock == :slab
+  expect take_back(edit session, session.latest.estuary.stones[1].cell)?.rock == :slab
   expect objection(session, 6, 3) is none
 
   // This slab had skidded its full length anyway.
@@ -74,7 +74,7 @@ test "nothing is taken while a move plays out, or from a game that's won or lost
   for session in [busy, won, lost] {
     var tried = copy session
     for cell in [cell_at(4, 3), cell_at(1, 0), cell_at(6, 6)] {
-      expect retrieve(edit tried, cell) is none and tried == session
+      expect take_back(edit tried, cell) is none and tried == session
     }
   }
 }

@@ -23,7 +23,7 @@ pub fn is_offered(session: Session) -> Bool {
 
 // Takes back the top stone in a space, and gives the throw that had put it there. It's none, and
 // nothing changes, while a move plays out or once the game is decided.
-pub fn retrieve(edit session: Session, cell: Cell) -> Throw? {
+pub fn take_back(edit session: Session, cell: Cell) -> Throw? {
   spec before = old session.latest
   claim (succeeds and result is none) == (old session.is_busy or before.outcome() != :undecided)
   claim if fails or result is none { identical(session, old session) }
