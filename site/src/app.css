@@ -22,19 +22,6 @@
 .bulletin { display: flex; align-items: center; justify-content: center; background: var(--ink); }
 .bulletin button { flex: none; height: 28px; min-height: 0; margin-right: 8px; padding: 0 10px; }
 
-.news {
-  margin: 0;
-  padding: 8px 16px;
-  color: var(--paper);
-  font-size: 15px;
-  line-height: 1.3;
-  text-align: center;
-}
-
-/* A device that can hover may have a touch screen or a pen as well. */
-.touch-only { display: none; }
-.touched { display: inline; }
-
 .dock {
   display: flex;
   flex-wrap: wrap;
@@ -53,13 +40,8 @@ nav button, .bulletin button, .orders button:not(.call) { border: 1px solid var(
 .hint { flex: none; width: 78px; padding: 0; }
 .offer { font-size: 12px; line-height: 1.1; white-space: normal; }
 
-@media (hover: none) {
-  .touch-only { display: inline; }
-}
-
-/* Where the news may wrap, its height is fixed, so that the picture doesn't move under the aim. */
+/* The news is taller here. */
 @media (max-width: 1000px), (orientation: portrait) {
-  .news { align-content: center; height: 54px; padding: 0 10px; }
   .bulletin button { height: 40px; }
 }
 
@@ -70,11 +52,6 @@ nav button, .bulletin button, .orders button:not(.call) { border: 1px solid var(
   .heading nav { grid-area: 1 / 2; justify-self: end; }
   .tip { font-size: 12.5px; line-height: 1.25; }
   .gauge { font-size: 12px; }
-
-  .news { font-size: 13px; line-height: 1.25; }
-
-  /* Beside Go back, a preview's news may need four lines. */
-  .news:has(.sr-only):not(:last-child) { font-size: 11px; line-height: 1.15; }
 
   .dock { gap: 8px; padding: 8px 8px 10px; }
   .orders { display: flex; flex-basis: 100%; }
@@ -108,9 +85,4 @@ nav button, .bulletin button, .orders button:not(.call) { border: 1px solid var(
   .orders { display: grid; grid-template-columns: repeat(3, 1fr); }
   .hint { width: auto; }
   .orders button { height: 36px; }
-}
-
-/* Only here is the news sure to fit on two lines. */
-@media (min-width: 780px) and (max-height: 520px) {
-  .news { align-content: center; height: 38px; padding: 0 10px; }
 }

@@ -8,6 +8,7 @@ import ./help { Help }
 import ./hint
 import ./journey
 import ./keys
+import ./news { News }
 import ./piles { Piles }
 import ./play
 import ./presses
@@ -15,7 +16,6 @@ import ./roster { Roster }
 import ./shelf
 import ./sound
 import ./stage { Stage }
-import ./words
 
 // The built site works from any folder. The solver's 128-bit sets are far too slow as JavaScript.
 const config = site.Config { base: "./", wasm: ["site/src/rules/solver"] }
@@ -100,39 +100,6 @@ view TideGauge(tide: Int, high_water: Int, par: Int) {
       }
     </div>
   </div>
-}
-
-view News() {
-  <p class="news" role="status">
-    if not play.is_news_first and play.bare_aim is some(cell) {
-      <span class="sr-only">"Space {words.space(cell)}. "</span>
-    }
-    if play.is_news_first {
-      <span>{play.news}</span>
-    } else if hint.news is some(sentence) {
-      <span>{sentence}</span>
-      if hint.flagged is not none and hint.flagged == play.aim {
-        <strong class="touch-only" class.touched={play.is_aim_by_touch}>" Tap it to throw."</strong>
-      }
-    } else if play.scene is some(scene) {
-      match scene.event {
-        :throw(_) => <span>"Heave!"</span>
-        :crossing(crossing) => <span>{words.during_crossing(crossing.walkers)}</span>
-      }
-    } else if play.outlook is some(forecast) {
-      <span class="sr-only">"Space {words.space(forecast.throw.aim)}. "</span>
-      <span>{words.before_throw(forecast)}</span>
-      <strong class="touch-only" class.touched={play.is_aim_by_touch}>
-        " Tap it again to throw."
-      </strong>
-    } else if play.news.is_empty() {
-      <span>
-        "Pick a rock, and aim it at the water. Each number is a height against the tide, and a ring marks a next step."
-      </span>
-    } else {
-      <span>{play.news}</span>
-    }
-  </p>
 }
 
 view Orders() {

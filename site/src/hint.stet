@@ -1,10 +1,11 @@
 // The hint that's been asked for. It's worked out in a worker, so that play goes on meanwhile.
 import worker
+import ./news
 import ./play
 import ./rules/grid { Cell }
 import ./rules/level { Move }
 import ./rules/standing { Standing }
-import ./rules/throwing { Hand, Throw }
+import ./rules/throwing { Hand }
 import ./words
 
 const patience = 5s
@@ -18,11 +19,6 @@ pub live can_ask = play.current.win() is none
 live next_move: Move? = if @state is :told(:winnable(way)) { way.first() } else { none }
 pub live offers_move = @next_move is not none
 pub live flagged: Cell? = if @state is :shown(:throw(throw)) { throw.aim } else { none }
-
-// The hint has the news until the player aims at something new.
-var aim_when_told: Throw? = none
-live is_overtaken = play.outlook is some(forecast) and forecast.throw != @aim_when_told
-pub live news: Text? = if @is_overtaken { none } else { sentence() }
 
 fn sentence() -> Text? {
   match @state {
@@ -85,7 +81,9 @@ action think(to_go_back: Bool = false) {
 }
 
 fn say(take next: State) {
-  @aim_when_told = if next is :shown(:throw(throw)) { throw } else { play.outlook?.throw }
   @state = next
-  play.yield_news()
+
+  // A throw that's shown has no preview yet if another is still in the air.
+  over = if @state is :shown(:throw(throw)) { some(throw) } else { play.outlook?.throw }
+  news.tell_hint(sentence(), over)
 }

@@ -1,5 +1,6 @@
 // The layers of the picture, from the sea bed up.
 import ./hint
+import ./news
 import ./play
 import ./playback
 import ./rules/throwing { Bank }
@@ -27,7 +28,12 @@ pub view Picture(camera: Camera) {
   if play.bare_aim is some(cell) {
     <Sight cell={cell} camera={camera}/>
   } else if play.outlook is some(forecast) {
-    <Preview forecast={forecast} estuary={@estuary} camera={camera}/>
+    // Where a stone has just been taken back, a ghost would look as if it hadn't gone.
+    if news.is_about_stone {
+      <Sight cell={forecast.throw.aim} camera={camera}/>
+    } else {
+      <Preview forecast={forecast} estuary={@estuary} camera={camera}/>
+    }
   }
 }
 

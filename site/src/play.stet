@@ -2,6 +2,7 @@
 import router
 import ./hint
 import ./journey
+import ./news
 import ./playback
 import ./rules/family { Walker }
 import ./rules/forecast
@@ -47,18 +48,6 @@ pub live followed: Walker? = if @chosen is some(walker) and @stuck.has(walker) {
   @stuck.first()
 }
 
-// What happened last.
-pub var news = greeting()
-
-// A stone is taken back with the aim on it, so a preview or a hint would hide what came of that.
-pub var is_news_first = false
-
-pub fn yield_news() { @is_news_first = false }
-
-fn greeting() -> Text {
-  if @current.turns.is_empty() { "" } else { "Carrying on where you left off." }
-}
-
 // The rock that was picked stays in hand for as long as there's one like it to throw.
 var picked: Hand? = none
 pub live hands = hands_in(@game)
@@ -75,10 +64,8 @@ var is_aiming = false
 pub live aim: Cell? = if @is_aiming and not @is_busy { @last_aim } else { none }
 pub live outlook = forecast_aim()
 
-// The aim shows without a preview if there's no rock in hand, so that the keys can reach a stone,
-// and just after taking one back, when a ghost there would look as if it hadn't gone.
-live has_no_preview = @in_hand is none or @is_news_first
-pub live bare_aim: Cell? = if @has_no_preview and @can_take_back { @aim } else { none }
+// With no rock in hand there's no preview, but the aim still shows, so the keys can reach a stone.
+pub live bare_aim: Cell? = if @in_hand is none and @can_take_back { @aim } else { none }
 
 // An aim that was made by touch waits there for a second one, even once its pointer has gone.
 pub var is_aim_by_touch = false
@@ -96,7 +83,7 @@ pub fn follow(walker: Walker) { @chosen = walker }
 
 pub fn pick(hand: Hand) {
   @picked = hand
-  yield_news()
+  news.move_on()
 }
 
 pub fn pick_next() {
@@ -110,7 +97,7 @@ pub fn aim_at(target: Cell?, by_touch: Bool = false) {
   @is_aim_by_touch = by_touch or (is_same_aim and @is_aim_by_touch)
   @is_aiming = target is not none
   if target is some(cell) { @last_aim = cell }
-  if @is_aiming and not is_same_aim { yield_news() }
+  if @is_aiming and not is_same_aim { news.move_on() }
 }
 
 // The first press of a key only shows where the aim is.
@@ -141,7 +128,7 @@ pub fn call_crossing() {
 fn begin_move(report: Str) {
   playback.show(@scene else panic("no move has been made"))
   hint.hide()
-  @news = report
+  news.report(report)
   @is_aiming = false
   shelf.keep(@current)
 }
@@ -158,26 +145,21 @@ pub fn undo(moves: Int = 1) {
   if not @can_undo { return }
   for _ in 0..moves { _ = @current.undo() }
   hint.hide()
-  @news = "That's been taken back."
+  news.report("That's been taken back.")
   shelf.keep(@current)
 }
 
 // Takes back the top stone in a space, or says why it can't.
 pub fn take_back(cell: Cell) {
   taken = taking_back.take_back(edit @current, cell) catch objection {
-    return announce(words.why_it_stays(objection))
+    return news.tell_of_stone(words.why_it_stays(objection))
   }
 
   throw = taken else return
   playback.stop()
   hint.hide()
-  announce(words.after_taking_back(throw))
+  news.tell_of_stone(words.after_taking_back(throw))
   shelf.keep(@current)
-}
-
-fn announce(report: Str) {
-  @news = report
-  @is_news_first = true
 }
 
 pub fn start_over() {
@@ -193,7 +175,7 @@ fn set_out() {
   @picked = none
   @chosen = none
   @is_aiming = false
-  @news = greeting()
+  news.report(none)
 }
 
 task follow_address {
