@@ -1,5 +1,6 @@
 // The page: a heading, the estuary, a line of news and the controls.
 import icons { Icon }
+import router
 import site
 import widgets/shortcuts
 import ./atlas { Atlas }
@@ -25,6 +26,16 @@ claim never uses Storage.set except [shelf.keep, shelf.amend, journey.record, so
 
 // Only a call earns a result, and not a game that comes back.
 claim never uses journey.record except [play.call_crossing]
+
+task follow_address {
+  restart on router.url
+
+  wanted = journey.place_in_address()
+  play.open(wanted)
+
+  // A bare address would lead somewhere else after a win, so Back needs the full one.
+  router.replace(wanted.link())
+}
 
 view Page() {
   var listener = shortcuts.Listener()

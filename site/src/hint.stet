@@ -1,6 +1,8 @@
 // The hint that's been asked for. It's worked out in a worker, so that play goes on meanwhile.
 import worker
+import ./aim
 import ./news
+import ./picks
 import ./play
 import ./rules/grid { Cell }
 import ./rules/level { Move }
@@ -33,7 +35,7 @@ fn sentence() -> Text? {
 
 pub fn press() {
   if not @can_ask { return }
-  play.aim_at(none)
+  aim.clear()
   if copy @next_move is some(move) { return show(move) }
   if @is_on { hide() } else { think() }
 }
@@ -41,8 +43,8 @@ pub fn press() {
 fn show(move: Move) {
   play.accept_help()
   if move is :throw(throw) {
-    play.pick(Hand { bank: throw.from, rock: throw.rock })
-    play.aim_at(throw.aim)
+    picks.pick_rock(Hand { bank: throw.from, rock: throw.rock })
+    aim.move_to(throw.aim)
   }
 
   say(:shown(move))
@@ -84,6 +86,6 @@ fn say(take next: State) {
   @state = next
 
   // A throw that's shown has no preview yet if another is still in the air.
-  over = if @state is :shown(:throw(throw)) { some(throw) } else { play.outlook?.throw }
+  over = if @state is :shown(:throw(throw)) { some(throw) } else { aim.outlook?.throw }
   news.tell_hint(sentence(), over)
 }

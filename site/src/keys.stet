@@ -1,6 +1,8 @@
 // The keyboard's shortcuts.
 import widgets/shortcuts { Command }
+import ./aim
 import ./hint
+import ./picks
 import ./play
 import ./stage
 
@@ -25,7 +27,7 @@ pub fn obey(key: Key, is_held: Bool) {
     :right => stage.steer(1, 0)
     :up => stage.steer(0, -1)
     :down => stage.steer(0, 1)
-    :next_rock => play.pick_next()
+    :next_rock => picks.pick_next_rock()
     :call => play.call_crossing()
     :undo => play.undo()
     :take_back => if not is_held { take_back_at_aim() }
@@ -37,7 +39,7 @@ pub fn obey(key: Key, is_held: Bool) {
 // As with Enter, a press with no aim showing only brings back the last one.
 fn take_back_at_aim() {
   if not play.can_take_back { return }
-  if copy play.aim is some(cell) { play.take_back(cell) } else { play.nudge_aim(0, 0) }
+  if copy aim.space is some(cell) { play.take_back(cell) } else { aim.nudge(0, 0) }
 }
 
 // With the focus on the estuary, Enter makes the throw that's shown.

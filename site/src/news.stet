@@ -1,4 +1,5 @@
 // The line of news under the picture, and which message has it.
+import ./aim
 import ./hint
 import ./play
 import ./rules/throwing { Throw }
@@ -7,27 +8,25 @@ import ./words
 // The first of these messages that applies has the line.
 pub view News() {
   <p class="news" role="status">
-    if not @is_about_stone and play.bare_aim is some(cell) {
+    if not @is_about_stone and aim.bare_space is some(cell) {
       <span class="sr-only">"Space {words.space(cell)}. "</span>
     }
     if holding(@about_stone) is some(sentence) {
       <span>{sentence}</span>
     } else if holding(@from_hint) is some(sentence) {
       <span>{sentence}</span>
-      if hint.flagged is not none and hint.flagged == play.aim {
-        <strong class="touch-only" class.touched={play.is_aim_by_touch}>" Tap it to throw."</strong>
+      if hint.flagged is not none and hint.flagged == aim.space {
+        <strong class="touch-only" class.touched={aim.is_by_touch}>" Tap it to throw."</strong>
       }
     } else if play.scene is some(scene) {
       match scene.event {
         :throw(_) => <span>"Heave!"</span>
         :crossing(crossing) => <span>{words.during_crossing(crossing.walkers)}</span>
       }
-    } else if play.outlook is some(forecast) {
+    } else if aim.outlook is some(forecast) {
       <span class="sr-only">"Space {words.space(forecast.throw.aim)}. "</span>
       <span>{words.before_throw(forecast)}</span>
-      <strong class="touch-only" class.touched={play.is_aim_by_touch}>
-        " Tap it again to throw."
-      </strong>
+      <strong class="touch-only" class.touched={aim.is_by_touch}>" Tap it again to throw."</strong>
     } else if @last_report is some(sentence) {
       <span>{sentence}</span>
     } else if not play.current.turns.is_empty() {
@@ -49,7 +48,7 @@ var from_hint: Notice? = none
 
 fn holding(notice: Notice?) -> Text? {
   given = try notice
-  has_aim_moved = play.outlook is some(forecast) and forecast.throw != given.over
+  has_aim_moved = aim.outlook is some(forecast) and forecast.throw != given.over
   if has_aim_moved { none } else { given.sentence }
 }
 
@@ -66,7 +65,7 @@ pub fn report(take sentence: Text?) {
 // A stone is taken back with the aim on it, so a mere report would be hidden by the preview there.
 pub fn tell_of_stone(sentence: Str) {
   @last_report = sentence
-  @about_stone = Notice { sentence, over: play.outlook?.throw }
+  @about_stone = Notice { sentence, over: aim.outlook?.throw }
 }
 
 // The sentence is none once the hint is hidden.

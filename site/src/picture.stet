@@ -1,6 +1,8 @@
 // The layers of the picture, from the sea bed up.
+import ./aim
 import ./hint
 import ./news
+import ./picks
 import ./play
 import ./playback
 import ./rules/throwing { Bank }
@@ -25,9 +27,9 @@ pub view Picture(camera: Camera) {
   <Action camera={camera}/>
   if play.outcome == :stranded { <Ferry camera={camera}/> }
   <Gulls camera={camera}/>
-  if play.bare_aim is some(cell) {
+  if aim.bare_space is some(cell) {
     <Sight cell={cell} camera={camera}/>
-  } else if play.outlook is some(forecast) {
+  } else if aim.outlook is some(forecast) {
     // Where a stone has just been taken back, a ghost would look as if it hadn't gone.
     if news.is_about_stone {
       <Sight cell={forecast.throw.aim} camera={camera}/>
@@ -48,11 +50,11 @@ view Backdrop(camera: Camera) {
 }
 
 view Advice(camera: Camera) {
-  if play.in_hand is some(hand) {
+  if picks.in_hand is some(hand) {
     <Reach bank={hand.bank} rock={hand.rock} camera={camera}/>
   }
-  if play.followed is some(walker) {
-    <NextSteps walker={walker} hand={play.in_hand} estuary={@estuary} camera={camera}/>
+  if picks.followed is some(walker) {
+    <NextSteps walker={walker} hand={picks.in_hand} estuary={@estuary} camera={camera}/>
   }
 }
 

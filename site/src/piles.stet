@@ -1,4 +1,5 @@
 // The rocks that are left, as buttons to pick one by.
+import ./picks
 import ./play
 import ./rules/rocks { Rock }
 import ./rules/throwing { Bank, Hand }
@@ -32,9 +33,9 @@ view RockButton(hand: Hand) {
   <button
     class="plain rock"
     data-rock="{hand.bank.name} {rock.name}"
-    aria-pressed={play.in_hand == hand}
+    aria-pressed={picks.in_hand == hand}
     disabled={obstacle is not none}
-    on.click={play.pick(hand)}
+    on.click={picks.pick_rock(hand)}
   >
     <svg viewBox="-34 -48 68 68" aria-hidden="true"><Lump rock={rock} marks={rock.height}/></svg>
     <b class="left">"×{left}"</b>

@@ -1,15 +1,13 @@
-// The game that's being played, and everything that the player can do to it.
-import router
+// The game that's being played, and all that can change it.
+import ./aim
 import ./hint
 import ./journey
 import ./news
+import ./picks
 import ./playback
-import ./rules/family { Walker }
-import ./rules/forecast
-import ./rules/game { Game }
-import ./rules/grid { Cell, cell_at, columns, rows }
+import ./rules/grid { Cell }
+import ./rules/place { Place }
 import ./rules/taking_back
-import ./rules/throwing { Hand, Throw, all_hands }
 import ./scene/motion { Scene }
 import ./shelf
 import ./words
@@ -38,81 +36,8 @@ tested claim @is_busy == playback.show.running
 pub live prospect = @game.next_crossing()
 pub live can_call = not @is_busy and not @prospect.walkers.is_empty()
 
-// The picture shows where a stone would help one of those who have no route.
-var chosen: Walker? = none
-live stuck = @game.walkers_on(:sandbank).filter(walker => not @prospect.walkers.has(walker))
-
-pub live followed: Walker? = if @chosen is some(walker) and @stuck.has(walker) {
-  walker
-} else {
-  @stuck.first()
-}
-
-// The rock that was picked stays in hand for as long as there's one like it to throw.
-var picked: Hand? = none
-pub live hands = hands_in(@game)
-
-pub live in_hand: Hand? = if @picked is some(hand) and @hands.has(hand) {
-  hand
-} else {
-  @hands.first()
-}
-
-// The keys carry on from the last aim, even once it's no longer shown.
-var last_aim = cell_at(3, rows / 2)
-var is_aiming = false
-pub live aim: Cell? = if @is_aiming and not @is_busy { @last_aim } else { none }
-pub live outlook = forecast_aim()
-
-// With no rock in hand there's no preview, but the aim still shows, so the keys can reach a stone.
-pub live bare_aim: Cell? = if @in_hand is none and @can_take_back { @aim } else { none }
-
-// An aim that was made by touch waits there for a second one, even once its pointer has gone.
-pub var is_aim_by_touch = false
-
-fn hands_in(position: Game) -> List<Hand> {
-  all_hands.filter(hand => position.obstacle(hand.bank, hand.rock) is none)
-}
-
-fn forecast_aim() -> forecast.Forecast? {
-  hand = try @in_hand
-  forecast.of(@game, Throw { from: hand.bank, rock: hand.rock, aim: try @aim })
-}
-
-pub fn follow(walker: Walker) { @chosen = walker }
-
-pub fn pick(hand: Hand) {
-  @picked = hand
-  news.move_on()
-}
-
-pub fn pick_next() {
-  hand = @in_hand else return
-  at = @hands.find(hand) else panic("the rock in hand is one that can be thrown")
-  pick(@hands[(at + 1) % @hands.size])
-}
-
-pub fn aim_at(target: Cell?, by_touch: Bool = false) {
-  is_same_aim = @is_aiming and target == @last_aim
-  @is_aim_by_touch = by_touch or (is_same_aim and @is_aim_by_touch)
-  @is_aiming = target is not none
-  if target is some(cell) { @last_aim = cell }
-  if @is_aiming and not is_same_aim { news.move_on() }
-}
-
-// The first press of a key only shows where the aim is.
-pub fn nudge_aim(across: Int, down: Int) {
-  if not @is_aiming { return aim_at(@last_aim) }
-  aim_at(
-    cell_at(
-      (@last_aim.column + across).clamp(1, columns - 2),
-      (@last_aim.row + down).clamp(0, rows - 1),
-    )
-  )
-}
-
 pub fn throw() {
-  wanted = copy @outlook else return
+  wanted = copy aim.outlook else return
   told = @current.throw(wanted.throw) else panic("a throw that was forecast has been refused")
   begin_move(words.after_throw(told))
 }
@@ -129,7 +54,7 @@ fn begin_move(report: Str) {
   playback.show(@scene else panic("no move has been made"))
   hint.hide()
   news.report(report)
-  @is_aiming = false
+  aim.clear()
   shelf.keep(@current)
 }
 
@@ -168,25 +93,17 @@ pub fn start_over() {
   shelf.keep(@current)
 }
 
+pub fn open(wanted: Place) {
+  if wanted == @place { return }
+  @current = shelf.resume(wanted)
+  set_out()
+}
+
 // Drops all that belonged to the game that was showing before.
 fn set_out() {
   playback.stop()
   hint.hide()
-  @picked = none
-  @chosen = none
-  @is_aiming = false
+  picks.clear()
+  aim.clear()
   news.report(none)
-}
-
-task follow_address {
-  restart on router.url
-
-  wanted = journey.place_in_address()
-  if wanted != @place {
-    @current = shelf.resume(wanted)
-    set_out()
-  }
-
-  // A bare address would lead somewhere else after a win, so Back needs the full one.
-  router.replace(wanted.link())
 }

@@ -1,4 +1,5 @@
 // The family, with how each one is placed. Picking someone shows where they need a stone.
+import ./picks
 import ./play
 import ./rules/family { Walker }
 import ./scene/people { Portrait }
@@ -18,9 +19,9 @@ view Member(walker: Walker) {
 
   <button
     class="plain member {walker.name}"
-    aria-pressed={play.followed == walker}
+    aria-pressed={picks.followed == walker}
     disabled={is_ashore or has_route}
-    on.click={play.follow(walker)}
+    on.click={picks.pick_walker(walker)}
   >
     <Portrait walker={walker}/>
     <span class="who">

@@ -1,5 +1,6 @@
 // The frame round the picture, and aiming or taking a stone back with a mouse, a finger, a pen or
 // the keys.
+import ./aim
 import ./picture { Picture }
 import ./play
 import ./rules/grid { Cell }
@@ -67,7 +68,7 @@ fn press(event: PointerEvent) {
   hold.stop()
   target = cell_under(event)
   if event.pen { @is_pen_down = true }
-  may_throw = not is_touching(event) or play.aim == target
+  may_throw = not is_touching(event) or aim.space == target
   @armed = if event.button == 0 and may_throw { target } else { none }
   follow(event)
   cell = target else return
@@ -90,7 +91,7 @@ action hold() {
   if play.game != game { return }
 
   // Otherwise the next tap here would throw, with no preview in the news to warn of it.
-  play.aim_at(none)
+  aim.clear()
   play.take_back(cell)
 }
 
@@ -114,18 +115,18 @@ fn move(event: PointerEvent) {
 
 fn leave(event: PointerEvent) {
   lose_grip(event)
-  if not event.touch and not play.is_aim_by_touch { play.aim_at(none) }
+  if not event.touch and not aim.is_by_touch { aim.clear() }
 }
 
 // A touch that's about to throw doesn't ask for another.
 fn follow(event: PointerEvent) {
   target = cell_under(event)
-  play.aim_at(target, by_touch: is_touching(event) and target != @armed)
+  aim.move_to(target, by_touch: is_touching(event) and target != @armed)
 }
 
 fn release(event: PointerEvent) {
   target = end_press(event) else return
-  if cell_under(event) == target and play.aim == target { play.throw() }
+  if cell_under(event) == target and aim.space == target { play.throw() }
   lose_grip(event)
 }
 
@@ -139,12 +140,12 @@ fn end_press(event: PointerEvent) -> Cell? {
 // With no aim showing, the key brings back the last one, which makes it easy to stack rocks.
 fn confirm(event: KeyEvent) {
   if event.repeat { return }
-  if play.aim is none { play.nudge_aim(0, 0) } else { play.throw() }
+  if aim.space is none { aim.nudge(0, 0) } else { play.throw() }
 }
 
 // Moves the aim a space in a direction on the screen.
 pub fn steer(right: Int, down: Int) {
-  if @camera == :wide { play.nudge_aim(right, down) } else { play.nudge_aim(-down, right) }
+  if @camera == :wide { aim.nudge(right, down) } else { aim.nudge(-down, right) }
   Window.focus("estuary")
 }
 
